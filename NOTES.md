@@ -1,0 +1,18 @@
+# Notes
+
+## Open questions about the spec
+- **Is the quicker method a shortcut?** Combining the two smallest pieces first gives a cheapest
+  plan, so it's reported as exact. A plan's `method` still names it. Only a method that can miss
+  the cheapest grouping is called a shortcut.
+- **May a description depend on the grouping?** The spec says that any grouping gives the same
+  answer, so the search keeps one description for each run of neighbors. If the caller's
+  predictions disagree about a run, as rounded estimates can, the plan is marked as a shortcut.
+- **What is "few" intermediate results?** It's taken as their number, and not their size.
+
+## Rules that must always hold
+1. With an associative function, running a plan gives what folding from the left gives.
+2. My pieces are never reordered unless I allowed it, and none is dropped or used twice.
+3. No grouping costs less than a plan that says it's exact.
+4. A plan that was made by a shortcut says so.
+5. A plan's cost is what my predictions add up to over its steps.
+6. No other order of a plan's steps holds fewer intermediate results at once.
