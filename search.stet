@@ -1,0 +1,92 @@
+// Finds the cheapest grouping of neighbors by dynamic programming, in cubic time.
+
+import ./steps { Step }
+
+// The cheapest way found to combine one run of neighbors. Its last step has `split` + 1 pieces on
+// the left. `is_consistent` says that every grouping of the run gives the same description.
+type Best<D: Owned> { cost: i128, description: D, split: Size, is_consistent: Bool }
+
+// `is_exact` is false if the descriptions depend on the grouping. A dearer way to combine a run
+// might then have made a later step cheaper, and the search doesn't try those.
+pub data Found { steps: List<Step>, cost: i128, is_exact: Bool }
+
+pub fn cheapest<D: Owned + Copy + Equal>(
+  descriptions: [D],
+  cost: pure fn(D, D) -> Int,
+  describe: pure fn(D, D) -> D,
+) -> Found {
+  count = descriptions.size
+  if count == 0 { return Found { steps: [], cost: 0, is_exact: true } }
+
+  // rows[width][start] is for the pieces start..=start + width.
+  var rows = List<List<Best<D>>>()
+  rows.push(descriptions.map(description => Best {
+    cost: 0,
+    description,
+    split: 0,
+    is_consistent: true,
+  }))
+
+  for width in 1..count {
+    var row = List<Best<D>>()
+    for start in 0..count - width { row.push(best_of_run(rows, start, cost, describe)) }
+    rows.push(row)
+  }
+
+  // No step reads the description of the whole, so only the shorter runs have to be consistent.
+  is_exact = count == 1 or rows[count - 2].all(best => best.is_consistent)
+  Found { steps: chosen_steps(rows), cost: rows[count - 1][0].cost, is_exact }
+}
+
+// Tries each last step for the run at `start` that is one piece longer than those in the last row.
+fn best_of_run<D: Owned + Copy + Equal>(
+  rows: [List<Best<D>>],
+  start: Size,
+  cost: pure fn(D, D) -> Int,
+  describe: pure fn(D, D) -> D,
+) -> Best<D> {
+  var best = joined(rows, start, 0, cost, describe)
+  var is_consistent = best.is_consistent
+  for split in 1..rows.size {
+    other = joined(rows, start, split, cost, describe)
+    if not other.is_consistent or other.description != best.description { is_consistent = false }
+
+    // A tie goes to the later split, so that a fold from the left is kept if nothing beats it.
+    if other.cost <= best.cost { best = other }
+  }
+
+  best.is_consistent = is_consistent
+  best
+}
+
+fn joined<D: Owned>(
+  rows: [List<Best<D>>],
+  start: Size,
+  split: Size,
+  cost: pure fn(D, D) -> Int,
+  describe: pure fn(D, D) -> D,
+) -> Best<D> {
+  left = rows[split][start]
+  right = rows[rows.size - 1 - split][start + split + 1]
+  Best {
+    cost: left.cost + right.cost + cost(left.description, right.description),
+    description: describe(left.description, right.description),
+    split,
+    is_consistent: left.is_consistent and right.is_consistent,
+  }
+}
+
+// Follows the splits down from the whole list, and returns each step after those that it needs.
+fn chosen_steps<D: Owned>(rows: [List<Best<D>>]) -> List<Step> {
+  var steps = List<Step>(), runs: List<(Int, Int)> = [(0, rows.size - 1)]
+  while runs.pop() is some((start, width)) {
+    if width == 0 { continue }
+    split = rows[width][start].split
+    steps.push(Step { left: start, right: start + split + 1 })
+    runs.push((start, split))
+    runs.push((start + split + 1, width - 1 - split))
+  }
+
+  steps.reverse()
+  steps
+}

@@ -1,0 +1,54 @@
+// Sample predictions, and slow models of the spec that share no code with the package.
+
+pub data Shape { rows: Int, columns: Int }
+
+pub fn multiplications(a: Shape, b: Shape) -> Int { a.rows * a.columns * b.columns }
+pub fn product_shape(a: Shape, b: Shape) -> Shape { Shape { rows: a.rows, columns: b.columns } }
+
+// The shapes of a chain in which matrix i is sides[i] by sides[i + 1].
+pub fn chain(sides: [Int]) -> List<Shape> {
+  var shapes = List<Shape>()
+  for i in 1..sides.size { shapes.push(Shape { rows: sides[i - 1], columns: sides[i] }) }
+  shapes
+}
+
+pub fn add(a: Int, b: Int) -> Int { a + b }
+
+// A cost with no pattern to exploit, which depends on the order and may be negative.
+pub fn erratic(a: Int, b: Int) -> Int { (a * 37 + b * b * 11 + a * b).floor_mod(101) - 20 }
+
+// A description that depends on the grouping.
+pub fn lossy(a: Int, b: Int) -> Int { a / 2 + b }
+
+pub data Grouping<D: Owned> { text: Text, cost: i128, description: D }
+
+// Lists every way to put parentheses in the pieces from position `first` on.
+pub fn all_groupings<D: Owned + Copy>(
+  descriptions: [D],
+  cost: fn(D, D) -> Int,
+  describe: fn(D, D) -> D,
+  first: Int = 0,
+) -> List<Grouping<D>> {
+  if descriptions is [only] {
+    return [Grouping { text: "{first}", cost: 0, description: only }]
+  }
+
+  var all = List<Grouping<D>>()
+  for cut in 1..descriptions.size {
+    rights = all_groupings(descriptions[cut..], cost, describe, first + cut)
+    for left in all_groupings(descriptions[..cut], cost, describe, first) {
+      for right in rights {
+        all.push(Grouping {
+          text: "({left.text} {right.text})",
+          cost: left.cost + right.cost + cost(left.description, right.description),
+          description: describe(left.description, right.description),
+        })
+      }
+    }
+  }
+
+  all
+}
+
+// Few enough pieces to list every grouping.
+pub type FewSizes = List<u8> where 1 <= it.size <= 8
