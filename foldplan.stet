@@ -25,6 +25,15 @@ pub type Plan {
   pub readonly method: Method,
 }
 
+// A plan was run on a list of another length than it was made for.
+pub data WrongPieceCount { planned: Size, given: Size }
+
+WrongPieceCount is Shown {
+  fn text(self) -> Text {
+    "the plan is for {@planned.with_noun("piece", "pieces")}, but got {@given}"
+  }
+}
+
 // Finds the cheapest grouping of neighbors, and keeps the pieces in their order. It takes one
 // description for each piece. Given the descriptions of two neighbors, `cost` predicts what
 // combining them costs, and `describe` predicts the description of the result.
@@ -39,7 +48,22 @@ pub fn plan<D: Owned + Copy + Equal>(
   }
 
   method: Method = if found.is_exact { :full_search } else { :shortcut_for_varying_descriptions }
+  if not steps.keeps_order(found.steps, descriptions.size) { panic("the steps reorder the pieces") }
   Plan { piece_count: descriptions.size, steps: found.steps, cost: found.cost, method }
+}
+
+// Combines the pieces as planned, and returns none if there are none. It stops at the first
+// failure of `combine`, and drops the pieces and results that are left.
+pub fn Plan.run<T: Owned, E>(
+  self,
+  take pieces: List<T>,
+  combine: fn(take T, take T) -> T fails E,
+) -> T? fails E | WrongPieceCount {
+  if pieces.size != @piece_count {
+    fail WrongPieceCount { planned: @piece_count, given: pieces.size }
+  }
+
+  steps.run(@steps, pieces, combine)
 }
 
 // Whether no other grouping can cost less. It's false for a plan that was made by a shortcut.

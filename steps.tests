@@ -1,0 +1,17 @@
+fn steps_of(pairs: [(Size, Size)]) -> List<Step> {
+  pairs.map(((left, right)) => Step { left, right })
+}
+
+test "the check accepts both groupings of three pieces" {
+  expect keeps_order(steps_of([(0, 1), (0, 2)]), 3)
+  expect keeps_order(steps_of([(1, 2), (0, 1)]), 3)
+}
+
+test "the check rejects a piece that's moved, dropped, used twice or missing" {
+  expect not keeps_order(steps_of([(0, 2), (0, 1)]), 3)
+  expect not keeps_order(steps_of([(1, 0)]), 2)
+  expect not keeps_order(steps_of([(0, 1)]), 3)
+  expect not keeps_order(steps_of([(0, 1), (1, 2)]), 3)
+  expect not keeps_order(steps_of([(0, 1), (0, 1)]), 2)
+  expect not keeps_order(steps_of([(0, 1), (0, 2)]), 2)
+}

@@ -1,0 +1,60 @@
+import foldplan { WrongPieceCount, plan }
+import ./models { add, erratic }
+
+// The search takes cubic time, so these lists are kept short.
+type Texts = List<Text> where it.size <= 40
+type Sizes = List<u8> where it.size <= 40
+
+test "joining texts gives what a fold from the left gives" (texts: Texts) {
+  best = plan(texts.map(text => Int(text.size)), add, add)
+  expect best.run(texts, (a, b) => a + b) == if texts.is_empty() { none } else { texts.join("") }
+}
+
+test "a run makes the grouping that the plan shows" (first: u8, rest: Sizes) {
+  best = plan([Int(first)] + rest.map(Int), erratic, add)
+  names = List.filled_by(best.piece_count, piece => "{piece}")
+  expect best.run(names, (a, b) => "({a} {b})") == best.grouping()
+}
+
+test "a run spends what the plan predicts" (sizes: Sizes) {
+  best = plan(sizes.map(Int), erratic, add)
+  var spent = 0
+  _ = best.run(sizes.map(Int), (a, b) => {
+    spent += erratic(a, b)
+    a + b
+  })
+
+  expect spent == best.cost
+}
+
+test "the wrong number of pieces is refused before anything is combined" {
+  given = each(0, 2, 4)
+  best = plan([1, 2, 3], add, add)
+  expect best.run(List.filled(given, 1), (_, _) => panic("combined")) fails WrongPieceCount {
+    planned: 3,
+    ..,
+  }
+
+  expect "{WrongPieceCount { planned: 3, given }}" == "the plan is for 3 pieces, but got {given}"
+}
+
+data DiskFull {}
+
+test "a run stops at the first failure, and passes it on" {
+  var calls = 0
+  expect plan([1, 2, 3, 4], add, add).run([1, 2, 3, 4], (a, b) => {
+    calls += 1
+    if calls == 2 { fail DiskFull {} }
+    a + b
+  }) fails DiskFull {}
+
+  expect calls == 2
+}
+
+unique type Roll { meters: Int }
+
+test "pieces needn't be copyable" {
+  rolls: List<Roll> = [Roll { meters: 9 }, Roll { meters: 1 }, Roll { meters: 2 }]
+  best = plan(rolls.map(roll => roll.meters), add, add)
+  expect best.run(rolls, (a, b) => Roll { meters: a.meters + b.meters })?.meters == 12
+}
