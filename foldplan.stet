@@ -3,6 +3,7 @@
 
 pub module
 
+import ./schedule
 import ./search
 import ./steps
 
@@ -18,7 +19,7 @@ pub table Method                    | is_exact: Bool {
 
 pub type Plan {
   pub readonly piece_count: Size,
-  // In the order to run them.
+  // In the order to run them. No other order of these steps holds fewer results at once.
   pub readonly steps: List<Step>,
   // The sum of the steps' predicted costs, which may be too large for an Int.
   pub readonly cost: i128,
@@ -48,17 +49,15 @@ pub fn plan<D: Owned + Copy + Equal>(
   }
 
   method: Method = if found.is_exact { :full_search } else { :shortcut_for_varying_descriptions }
-  if not steps.keeps_order(found.steps, descriptions.size) { panic("the steps reorder the pieces") }
-  Plan { piece_count: descriptions.size, steps: found.steps, cost: found.cost, method }
+  ordered = schedule.fewest_held(found.steps, descriptions.size)
+  if not steps.keeps_order(ordered, descriptions.size) { panic("the steps reorder the pieces") }
+  Plan { piece_count: descriptions.size, steps: ordered, cost: found.cost, method }
 }
 
 // Combines the pieces as planned, and returns none if there are none. It stops at the first
 // failure of `combine`, and drops the pieces and results that are left.
-pub fn Plan.run<T: Owned, E>(
-  self,
-  take pieces: List<T>,
-  combine: fn(take T, take T) -> T fails E,
-) -> T? fails E | WrongPieceCount {
+pub fn Plan.run<T, E>(self, take pieces: List<T>, combine: fn(take T, take T) -> T fails E) -> T?
+    fails E | WrongPieceCount {
   if pieces.size != @piece_count {
     fail WrongPieceCount { planned: @piece_count, given: pieces.size }
   }
@@ -68,6 +67,10 @@ pub fn Plan.run<T: Owned, E>(
 
 // Whether no other grouping can cost less. It's false for a plan that was made by a shortcut.
 pub fn Plan.is_exact(self) -> Bool { @method.is_exact }
+
+// The most results that exist at once during a run. That counts the one being made, and the
+// answer, but not the pieces.
+pub fn Plan.most_held(self) -> Int { schedule.most_held(@steps, @piece_count) }
 
 // Shows the grouping by the pieces' positions, as in "((0 1) 2)".
 pub fn Plan.grouping(self) -> Text { steps.grouping_text(@steps, @piece_count) }

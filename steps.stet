@@ -20,7 +20,7 @@ pub fn keeps_order(steps: [Step], piece_count: Size) -> Bool {
 }
 
 // Moves each value into the step that needs it, so nothing is copied or kept past its last use.
-pub fn run<T: Owned, E>(
+pub fn run<T, E>(
   steps: [Step],
   take pieces: List<T>,
   combine: fn(take T, take T) -> T fails E,

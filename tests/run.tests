@@ -58,3 +58,22 @@ test "pieces needn't be copyable" {
   best = plan(rolls.map(roll => roll.meters), add, add)
   expect best.run(rolls, (a, b) => Roll { meters: a.meters + b.meters })?.meters == 12
 }
+
+test "a run holds as many results as the plan says" (sizes: Sizes) {
+  best = plan(sizes.map(Int), erratic, add)
+  var held = 0, most = 0
+  _ = best.run(sizes.map(_ => "piece"), (a, b) => {
+    most = max(most, held + 1)
+    held += 1 - [a, b].count(input => input == "result")
+    "result"
+  })
+
+  expect most == best.most_held()
+  expect sizes.is_empty() or 1 << most <= 2 * sizes.size
+}
+
+test "a plan's steps come in the order that holds the fewest results" {
+  best = plan([2, 2, 1, 1, 1, 1], (a, b) => if a == b { 0 } else { 1 }, add)
+  expect best.grouping() == "((0 1) ((2 3) (4 5)))"
+  expect best.most_held() == 3
+}

@@ -1,0 +1,61 @@
+import ./steps { grouping_text, keeps_order }
+
+// Each pick joins two of the runs that are left, so any grouping can come up in any order.
+type Picks = List<u8> where it.size <= 11
+
+fn steps_picked(picks: Picks) -> List<Step> {
+  var slots = List.filled_by(picks.size + 1, slot => slot), steps = List<Step>()
+  for pick in picks {
+    at = Int(pick) % (slots.size - 1)
+    steps.push(Step { left: slots[at], right: slots.remove(at + 1) })
+  }
+
+  steps
+}
+
+// Tries every order in which the steps that aren't in the bit set `done` could run.
+fn best_peak(steps: [Step], done: Int, edit known: Map<Int, Int>) -> Int {
+  if done == (1 << steps.size) - 1 { return 0 }
+  if known.get(done) is some(peak) { return peak }
+
+  var results = Set<Int>(), awaited = Set<Int>(), ready = List<Int>()
+  for at, step in steps {
+    if (done & (1 << at)) != 0 {
+      results.add(step.left)
+      _ = results.swap_remove(step.right)
+    } else {
+      if not awaited.has(step.left) and not awaited.has(step.right) { ready.push(at) }
+      awaited.add(step.left)
+    }
+  }
+
+  rest = ready.map(at => best_peak(steps, done | (1 << at), edit known)).min() else panic("stuck")
+  peak = max(results.size + 1, rest)
+  known[done] = peak
+  peak
+}
+
+fn expect_fewest(steps: [Step]) {
+  count = steps.size + 1
+  ordered = fewest_held(steps, count)
+  var known = Map<Int, Int>()
+  expect most_held(ordered, count) == best_peak(steps, 0, edit known)
+  expect keeps_order(ordered, count)
+  expect grouping_text(ordered, count) == grouping_text(steps, count)
+}
+
+test "no order of the same steps holds fewer results" (picks: Picks) {
+  expect_fewest(steps_picked(picks))
+}
+
+test "nor for any grouping of seven pieces" {
+  picks = [each(0..6), each(0..5), each(0..4), each(0..3), each(0..2), 0]
+  expect_fewest(steps_picked(picks.map(pick => u8(pick))))
+}
+
+test "the harder side goes first, even if it's on the right" {
+  // ((0 1) ((2 3) (4 5)))
+  steps = steps_picked([0, 1, 2, 1, 0])
+  expect most_held(steps, 6) == 4
+  expect most_held(fewest_held(steps, 6), 6) == 3
+}
