@@ -5,7 +5,11 @@ pub module
 
 import ./schedule
 import ./search
+import ./shortcuts
 import ./steps
+
+// A full search of 500 pieces calls each prediction about 21 million times.
+pub const default_search_limit = 500
 
 // A step combines the values in slots `left` and `right`, and puts the result in `left`. Slot i
 // starts out holding piece i, and the answer ends up in slot 0.
@@ -14,6 +18,7 @@ pub type Step = steps.Step
 // How a plan was made.
 pub table Method                    | is_exact: Bool {
   full_search                       | true
+  shortcut_for_many_pieces          | false
   shortcut_for_varying_descriptions | false
 }
 
@@ -38,20 +43,47 @@ WrongPieceCount is Shown {
 // Finds the cheapest grouping of neighbors, and keeps the pieces in their order. It takes one
 // description for each piece. Given the descriptions of two neighbors, `cost` predicts what
 // combining them costs, and `describe` predicts the description of the result.
+//
+// The search takes cubic time and quadratic memory, so a list of more than `search_limit` pieces
+// gets a shortcut. So does one in which a run's description depends on how the run is grouped.
 pub fn plan<D: Owned + Copy + Equal>(
   descriptions: [D],
   cost: pure fn(D, D) -> Int,
   describe: pure fn(D, D) -> D,
+  search_limit: Size = default_search_limit,
 ) -> Plan {
-  found = search.cheapest(descriptions, cost, describe)
-  if steps.total_cost(found.steps, descriptions, cost, describe) != found.cost {
-    panic("the chosen steps don't cost what the search found")
+  if descriptions.size > search_limit {
+    guess = shortcuts.best_guess(descriptions, cost, describe)
+    return plan_of(guess, :shortcut_for_many_pieces, descriptions, cost, describe)
   }
 
-  method: Method = if found.is_exact { :full_search } else { :shortcut_for_varying_descriptions }
-  ordered = schedule.fewest_held(found.steps, descriptions.size)
-  if not steps.keeps_order(ordered, descriptions.size) { panic("the steps reorder the pieces") }
-  Plan { piece_count: descriptions.size, steps: ordered, cost: found.cost, method }
+  found = search.cheapest(descriptions, cost, describe)
+  if not found.is_exact {
+    guess = shortcuts.best_guess(descriptions, cost, describe)
+    is_guess_cheaper = steps.total_cost(guess, descriptions, cost, describe) < found.cost
+    chosen = if is_guess_cheaper { guess } else { found.steps }
+    return plan_of(chosen, :shortcut_for_varying_descriptions, descriptions, cost, describe)
+  }
+
+  exact = plan_of(found.steps, :full_search, descriptions, cost, describe)
+  if exact.cost != found.cost { panic("the chosen steps don't cost what the search found") }
+  exact
+}
+
+// Schedules and prices the steps that a method proposes, and checks that they keep the order.
+fn plan_of<D: Owned + Copy>(
+  proposed: [Step],
+  method: Method,
+  descriptions: [D],
+  cost: pure fn(D, D) -> Int,
+  describe: pure fn(D, D) -> D,
+) -> Plan {
+  piece_count = descriptions.size
+  ordered = schedule.fewest_held(proposed, piece_count)
+  if not steps.keeps_order(ordered, piece_count) { panic("the steps reorder the pieces") }
+
+  total = steps.total_cost(ordered, descriptions, cost, describe)
+  Plan { piece_count, steps: ordered, cost: total, method }
 }
 
 // Combines the pieces as planned, and returns none if there are none. It stops at the first

@@ -1,5 +1,7 @@
 // Sample predictions, and slow models of the spec that share no code with the package.
 
+import foldplan { Plan }
+
 pub data Shape { rows: Int, columns: Int }
 
 pub fn multiplications(a: Shape, b: Shape) -> Int { a.rows * a.columns * b.columns }
@@ -48,6 +50,13 @@ pub fn all_groupings<D: Owned + Copy>(
   }
 
   all
+}
+
+// The plan is one of the groupings and has its cost, and if it's exact then none is cheaper.
+pub fn expect_honest<D: Owned>(best: Plan, groupings: [Grouping<D>]) {
+  text = best.grouping()
+  expect groupings.any(other => other.text == text and other.cost == best.cost)
+  if best.is_exact() { expect groupings.all(other => best.cost <= other.cost) }
 }
 
 // Few enough pieces to list every grouping.

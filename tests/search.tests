@@ -1,6 +1,7 @@
-import foldplan { Plan, plan }
+import foldplan { plan }
 import ./models {
-  FewSizes, Grouping, add, all_groupings, chain, erratic, lossy, multiplications, product_shape,
+  FewSizes, add, all_groupings, chain, erratic, expect_honest, lossy, multiplications,
+  product_shape,
 }
 
 test "the textbook chain of six matrices" {
@@ -22,13 +23,6 @@ test "a tie keeps the fold from the left" {
 test "a total may be too large for an Int" {
   best = plan([1, 1, 1, 1], (_, _) => Int.max_value(), add)
   expect best.cost == i128(Int.max_value()) * 3
-}
-
-// The plan is one of the groupings and has its cost, and if it's exact then none is cheaper.
-fn expect_honest<D: Owned>(best: Plan, groupings: [Grouping<D>]) {
-  text = best.grouping()
-  expect groupings.any(other => other.text == text and other.cost == best.cost)
-  if best.is_exact() { expect groupings.all(other => best.cost <= other.cost) }
 }
 
 test "no grouping of matrices beats the plan" (first: u8, sides: FewSizes) {

@@ -1,0 +1,96 @@
+// Groupings that take O(n log n) time to make, for when a full search can't promise the cheapest.
+
+import ./steps { Step, total_cost }
+
+// Returns the cheapest of a few groupings. One is the fold from the left, so it never costs more.
+pub fn best_guess<D: Owned + Copy>(
+  descriptions: [D],
+  cost: pure fn(D, D) -> Int,
+  describe: pure fn(D, D) -> D,
+) -> List<Step> {
+  count = descriptions.size
+  if count < 2 { return [] }
+
+  // Folding outward from a matrix chain's shortest side costs at most twice the least (Chandra,
+  // 1975), and that side is at one of these cuts. Cheapest pairs first suits costs such as size.
+  cuts: List<Size> = [0, cheapest_cut(descriptions, cost, describe), count]
+  var guesses = cuts.map(cut => fold_outward(cut, count))
+  guesses.push(cheapest_pairs_first(descriptions, cost, describe))
+  best = guesses.find_min_by(guess => total_cost(guess, descriptions, cost, describe))
+  guesses.swap_remove(best else panic("there are four guesses"))
+}
+
+// Folds the pieces before the cut from the right and the rest from the left, and joins the two.
+fn fold_outward(cut: Size, count: Size) -> List<Step> {
+  var steps = List<Step>()
+  for right in reverse 1..cut { steps.push(Step { left: right - 1, right }) }
+  for right in cut + 1..count { steps.push(Step { left: cut, right }) }
+  if 0 < cut < count { steps.push(Step { left: 0, right: cut }) }
+  steps
+}
+
+// Returns the cut at which joining all the pieces before it to all the rest costs least.
+fn cheapest_cut<D: Owned + Copy>(
+  descriptions: [D],
+  cost: pure fn(D, D) -> Int,
+  describe: pure fn(D, D) -> D,
+) -> Size {
+  require descriptions.size >= 2
+
+  var suffixes = copy descriptions
+  for at in reverse 1..descriptions.size - 1 {
+    suffixes[at] = describe(descriptions[at], suffixes[at + 1])
+  }
+
+  var prefix = descriptions[0], best = 1, least = cost(descriptions[0], suffixes[1])
+  for cut in 2..descriptions.size {
+    prefix = describe(prefix, descriptions[cut - 1])
+    here = cost(prefix, suffixes[cut])
+    if here < least { (best, least) = (cut, here) }
+  }
+
+  best
+}
+
+// An offer to join the neighbors left..right and right..end. It's stale once either has changed.
+type Offer { cost: Int, left: Size, right: Size, end: Size }
+
+fn is_cheaper(a: Offer, b: Offer) -> Bool { (a.cost, a.left) < (b.cost, b.left) }
+
+// Joins whichever two neighbors are cheapest to join, until one run is left.
+fn cheapest_pairs_first<D: Owned + Copy>(
+  descriptions: [D],
+  cost: pure fn(D, D) -> Int,
+  describe: pure fn(D, D) -> D,
+) -> List<Step> {
+  count = descriptions.size
+
+  // Slot i holds the pieces i..ends[i], and the run before it is in slot previous[i].
+  var slots = copy descriptions, ends = List.filled_by(count, slot => slot + 1)
+  var previous = List.filled_by(count, slot => slot - 1)
+  var offers = Heap<Offer>(), steps = List<Step>()
+  for left in 0..count - 1 { offers.push(offer_at(left, slots, ends, cost), is_cheaper) }
+  while offers.pop(is_cheaper) is some(Offer { left, right, end, .. }) {
+    if ends[left] != right or ends[right] != end { continue }
+
+    steps.push(Step { left, right })
+    slots[left] = describe(slots[left], slots[right])
+    ends[left] = end
+    ends[right] = right
+    if left > 0 {
+      offers.push(offer_at(previous[left], slots, ends, cost), is_cheaper)
+    }
+
+    if end < count {
+      previous[end] = left
+      offers.push(offer_at(left, slots, ends, cost), is_cheaper)
+    }
+  }
+
+  steps
+}
+
+fn offer_at<D>(left: Size, slots: [D], ends: [Int], cost: pure fn(D, D) -> Int) -> Offer {
+  right = ends[left]
+  Offer { cost: cost(slots[left], slots[right]), left, right, end: ends[right] }
+}
