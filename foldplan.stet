@@ -6,6 +6,7 @@ pub module
 import ./schedule
 import ./search
 import ./shortcuts
+import ./smallest_first
 import ./steps
 
 // A full search of 500 pieces calls each prediction about 21 million times.
@@ -15,9 +16,10 @@ pub const default_search_limit = 500
 // starts out holding piece i, and the answer ends up in slot 0.
 pub type Step = steps.Step
 
-// How a plan was made.
+// How a plan was made. Only :smallest_first, from `plan_in_any_order`, may reorder the pieces.
 pub table Method                    | is_exact: Bool {
   full_search                       | true
+  smallest_first                    | true
   shortcut_for_many_pieces          | false
   shortcut_for_varying_descriptions | false
 }
@@ -38,6 +40,13 @@ WrongPieceCount is Shown {
   fn text(self) -> Text {
     "the plan is for {@planned.with_noun("piece", "pieces")}, but got {@given}"
   }
+}
+
+// The size at this position was below zero. Smallest first isn't the cheapest way for such sizes.
+pub data NegativeSize { position: Size }
+
+NegativeSize is Shown {
+  fn text(self) -> Text { "piece {@position} has a negative size" }
 }
 
 // Finds the cheapest grouping of neighbors, and keeps the pieces in their order. It takes one
@@ -84,6 +93,17 @@ fn plan_of<D: Owned + Copy>(
 
   total = steps.total_cost(ordered, descriptions, cost, describe)
   Plan { piece_count, steps: ordered, cost: total, method }
+}
+
+// Finds the cheapest plan, in O(n log n) time, when a step costs the sum of its two sizes and its
+// result has that size. Calling this gives permission to reorder the pieces, so run the plan only
+// with a function that's commutative as well as associative, such as a merge of sorted lists.
+pub fn plan_in_any_order(sizes: [Int]) -> Plan fails NegativeSize {
+  if sizes.find_where(size => size < 0) is some(position) { fail NegativeSize { position } }
+
+  found = smallest_first.cheapest(sizes)
+  ordered = schedule.fewest_held(found.steps, sizes.size)
+  Plan { piece_count: sizes.size, steps: ordered, cost: found.cost, method: :smallest_first }
 }
 
 // Combines the pieces as planned, and returns none if there are none. It stops at the first
