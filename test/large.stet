@@ -1,0 +1,69 @@
+// Plans and runs the largest lists that the package is meant for, and prints how long each took.
+import foldplan { Plan }
+import random
+
+data Shape { rows: Int, columns: Int }
+
+fn multiplications(a: Shape, b: Shape) -> Int { a.rows * a.columns * b.columns }
+fn product_shape(a: Shape, b: Shape) -> Shape { Shape { rows: a.rows, columns: b.columns } }
+fn add(a: Int, b: Int) -> Int { a + b }
+
+fn random_sizes(count: Size) -> List<Int> {
+  var rng = random.new(1)
+  List.filled_by(count, _ => 1 + rng.below(1000))
+}
+
+fn random_chain(count: Size) -> List<Shape> {
+  sides = random_sizes(count + 1)
+  List.filled_by(count, at => Shape { rows: sides[at], columns: sides[at + 1] })
+}
+
+// The positions first..end, as a piece that shows whether it's joined to its neighbor.
+data Span { first: Int, end: Int }
+
+fn check_order(plan: Plan) {
+  spans = List.filled_by(plan.piece_count, at => Span { first: at, end: at + 1 })
+  whole = plan.run(spans, (a, b) => {
+    if a.end != b.first { panic("two pieces that aren't neighbors were joined") }
+    Span { first: a.first, end: b.end }
+  })
+
+  if whole != (Span { first: 0, end: plan.piece_count }) { panic("a piece was lost") }
+}
+
+fn timed(title: Str, is_exact: Bool, make: fn() -> Plan) -> Plan {
+  start = Clock.monotonic()
+  plan = make()
+  Console.print("{title}: cost {plan.cost}, planned in {Clock.monotonic() - start}")
+  if plan.is_exact() != is_exact { panic("the plan has the wrong label") }
+  if 1 << plan.most_held() > 2 * plan.piece_count { panic("the plan holds too many results") }
+  if plan.grouping().count("(") != plan.piece_count - 1 { panic("the grouping is incomplete") }
+  plan
+}
+
+fn main() {
+  short_chain = random_chain(foldplan.default_search_limit)
+  check_order(
+    timed("500 matrices", true, () => foldplan.plan(short_chain, multiplications, product_shape))
+  )
+
+  long_chain = random_chain(1_000_000)
+  check_order(
+    timed(
+      "a million matrices",
+      false,
+      () => foldplan.plan(long_chain, multiplications, product_shape),
+    )
+  )
+
+  sizes = random_sizes(1_000_000)
+  in_order = timed("a million files in order", false, () => foldplan.plan(sizes, add, add))
+  check_order(in_order)
+
+  any_order = timed("a million files in any order", true, () => {
+    foldplan.plan_in_any_order(sizes) catch _ { panic("no size is negative") }
+  })
+
+  if any_order.run(sizes, (a, b) => a + b) != sizes.sum() { panic("a piece was lost") }
+  if any_order.cost > in_order.cost { panic("a free order cost more than a fixed one") }
+}
