@@ -3,6 +3,7 @@
 
 pub module
 
+import ./laws
 import ./schedule
 import ./search
 import ./shortcuts
@@ -32,6 +33,7 @@ pub type Plan {
   pub readonly cost: i128,
   pub readonly method: Method,
 }
+  claim @method == :smallest_first or steps.is_in_order(@steps, @piece_count)
 
 // A plan was run on a list of another length than it was made for.
 pub data WrongPieceCount { planned: Size, given: Size }
@@ -61,6 +63,9 @@ pub fn plan<D: Owned + Copy + Equal>(
   describe: pure fn(D, D) -> D,
   search_limit: Size = default_search_limit,
 ) -> Plan {
+  claim result.piece_count == descriptions.size and result.method != :smallest_first
+  claim steps.is_in_order(result.steps, descriptions.size)
+
   if descriptions.size > search_limit {
     guess = shortcuts.best_guess(descriptions, cost, describe)
     return plan_of(guess, :shortcut_for_many_pieces, descriptions, cost, describe)
@@ -110,6 +115,14 @@ pub fn plan_in_any_order(sizes: [Int]) -> Plan fails NegativeSize {
 // failure of `combine`, and drops the pieces and results that are left.
 pub fn Plan.run<T, E>(self, take pieces: List<T>, combine: fn(take T, take T) -> T fails E) -> T?
     fails E | WrongPieceCount {
+  claim if succeeds and @method != :smallest_first and laws.is_associative(combine) {
+    if old pieces.is_empty() {
+      result is none
+    } else {
+      identical(result, some(laws.folded(old pieces, 0, old pieces.size, combine)))
+    }
+  }
+
   if pieces.size != @piece_count {
     fail WrongPieceCount { planned: @piece_count, given: pieces.size }
   }

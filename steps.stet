@@ -1,15 +1,49 @@
 // The steps of a plan, and what can be worked out by following them.
 
+import ./laws { folded, folds_join, is_associative }
+
 // Think of a row of slots, in which slot i starts out holding piece i. A step combines the values
 // in two slots, puts the result in `left` and leaves `right` empty. The answer ends up in slot 0.
 pub data Step { left: Size, right: Size }
 
-// Whether the steps combine all the pieces into one, and only ever join a run of pieces to the run
-// that follows it.
+// After these steps, a slot holds the pieces slot..end_of(steps, slot), which may be none.
+pub spec fn end_of(steps: [Step], slot: Int) -> Int {
+  last = steps.last() else return slot + 1
+  if slot == last.right { return slot }
+  end_of(steps[..steps.size - 1], if slot == last.left { last.right } else { slot })
+}
+
+// Whether the step at this position joins a run of pieces to the run that follows it.
+pub spec fn joins_neighbors(steps: [Step], at: Int, piece_count: Int) -> Bool {
+  require 0 <= at < steps.size
+
+  step = steps[at]
+  step.left < step.right < end_of(steps[..at], step.right) <= piece_count
+    and end_of(steps[..at], step.left) == step.right
+}
+
+// Whether the steps combine all the pieces into one, and only ever join neighbors.
+pub spec fn is_in_order(steps: [Step], piece_count: Int) -> Bool {
+  (every at in 0..steps.size { joins_neighbors(steps, at, piece_count) })
+    and (piece_count == 0 or end_of(steps, 0) == piece_count)
+}
+
 pub fn keeps_order(steps: [Step], piece_count: Size) -> Bool {
-  // Slot i holds the pieces i..ends[i], so it's empty if ends[i] is i.
+  claim result == is_in_order(steps, piece_count)
+
   var ends = List.filled_by(piece_count, piece => piece + 1)
-  for step in steps {
+  for at, step in steps {
+    invariant ends.size == piece_count
+    invariant every slot in 0..piece_count {
+      ends[slot] == end_of(steps[..at], slot) and slot <= ends[slot] <= piece_count
+    }
+
+    invariant every done in 0..at { joins_neighbors(steps, done, piece_count) }
+
+    prove joins_neighbors(steps, at, piece_count)
+      == (step.left < step.right < piece_count
+        and ends[step.left] == step.right
+        and ends[step.right] != step.right)
     if not step.left < step.right < piece_count { return false }
     if ends[step.left] != step.right or ends[step.right] == step.right { return false }
     ends[step.left] = ends[step.right]
@@ -25,9 +59,40 @@ pub fn run<T, E>(
   take pieces: List<T>,
   combine: fn(take T, take T) -> T fails E,
 ) -> T? fails E {
+  spec count = old pieces.size
+  spec is_a_fold = is_in_order(steps, count) and is_associative(combine)
+  claim if succeeds and is_a_fold {
+    if count == 0 {
+      result is none
+    } else {
+      identical(result, some(folded(old pieces, 0, count, combine)))
+    }
+  }
+
   var slots = List<T?>()
-  for piece in take pieces { slots.push(piece) }
-  for step in steps {
+  for at, piece in take pieces {
+    invariant slots.size == at
+    invariant every slot in 0..at { identical(slots[slot], some((old pieces)[slot])) }
+
+    slots.push(piece)
+  }
+
+  for at, step in steps {
+    invariant slots.size == count
+    invariant if is_a_fold {
+      every slot in 0..count {
+        end = end_of(steps[..at], slot)
+        if slot < end {
+          end <= count and identical(slots[slot], some(folded(old pieces, slot, end, combine)))
+        }
+      }
+    }
+
+    proof if is_a_fold {
+      prove joins_neighbors(steps, at, count)
+      folds_join(old pieces, step.left, step.right, end_of(steps[..at], step.right), combine)
+    }
+
     left = slots[step.left].take() else panic("a step's left slot is empty")
     right = slots[step.right].take() else panic("a step's right slot is empty")
     slots[step.left] = combine(left, right)

@@ -20,11 +20,13 @@ fn random_chain(count: Size) -> List<Shape> {
 
 // The positions first..end, as a piece that shows whether it's joined to its neighbor.
 data Span { first: Int, end: Int }
+data NotNeighbors {}
+data TooLarge {}
 
 fn check_order(plan: Plan) {
   spans = List.filled_by(plan.piece_count, at => Span { first: at, end: at + 1 })
   whole = plan.run(spans, (a, b) => {
-    if a.end != b.first { panic("two pieces that aren't neighbors were joined") }
+    if a.end != b.first { fail NotNeighbors {} }
     Span { first: a.first, end: b.end }
   })
 
@@ -64,6 +66,7 @@ fn main() {
     foldplan.plan_in_any_order(sizes) catch _ { panic("no size is negative") }
   })
 
-  if any_order.run(sizes, (a, b) => a + b) != sizes.sum() { panic("a piece was lost") }
+  total = any_order.run(sizes, (a, b) => a.checked_add(b) else fail TooLarge {})
+  if total != sizes.sum() { panic("a piece was lost") }
   if any_order.cost > in_order.cost { panic("a free order cost more than a fixed one") }
 }
