@@ -65,6 +65,11 @@ pub fn plan<D: Owned + Copy + Equal>(
 ) -> Plan {
   claim result.piece_count == descriptions.size and result.method != :smallest_first
   claim steps.is_in_order(result.steps, descriptions.size)
+  claim if result.is_exact() {
+    laws.none_is_cheaper(result.cost, descriptions, cost, describe)
+  }
+
+  claim (result.method == :shortcut_for_many_pieces) == (descriptions.size > search_limit)
 
   if descriptions.size > search_limit {
     guess = shortcuts.best_guess(descriptions, cost, describe)

@@ -33,3 +33,65 @@ pub proof fn folds_join<T>(
 
   if end > middle + 1 { folds_join(pieces, start, middle, end - 1, combine) }
 }
+
+// Any way to put parentheses in a run of pieces.
+pub type Grouping = piece | pair(Grouping, Grouping)
+
+pub spec fn piece_count(grouping: Grouping) -> Int {
+  claim result >= 1
+
+  match grouping {
+    :piece => 1
+    :pair(left, right) => piece_count(left) + piece_count(right)
+  }
+}
+
+// The predicted description of the pieces from `start` on, when they're grouped this way.
+pub spec fn description_of<D: Copy>(
+  grouping: Grouping,
+  start: Int,
+  descriptions: [D],
+  describe: fn(D, D) -> D,
+) -> D {
+  require 0 <= start, start + piece_count(grouping) <= descriptions.size
+
+  :pair(left, right) = grouping else return descriptions[start]
+  describe(
+    description_of(left, start, descriptions, describe),
+    description_of(right, start + piece_count(left), descriptions, describe),
+  )
+}
+
+// The predicted cost of combining the pieces from `start` on, when they're grouped this way.
+pub spec fn cost_of<D: Copy>(
+  grouping: Grouping,
+  start: Int,
+  descriptions: [D],
+  cost: fn(D, D) -> Int,
+  describe: fn(D, D) -> D,
+) -> Int {
+  require 0 <= start, start + piece_count(grouping) <= descriptions.size
+
+  :pair(left, right) = grouping else return 0
+  middle = start + piece_count(left)
+  cost_of(left, start, descriptions, cost, describe)
+    + cost_of(right, middle, descriptions, cost, describe)
+    + cost(
+      description_of(left, start, descriptions, describe),
+      description_of(right, middle, descriptions, describe),
+    )
+}
+
+// No grouping of all the pieces costs less than `least`.
+pub spec fn none_is_cheaper<D: Copy>(
+  least: Int,
+  descriptions: [D],
+  cost: fn(D, D) -> Int,
+  describe: fn(D, D) -> D,
+) -> Bool {
+  every grouping: Grouping {
+    if piece_count(grouping) == descriptions.size {
+      least <= cost_of(grouping, 0, descriptions, cost, describe)
+    }
+  }
+}

@@ -1,6 +1,9 @@
 // Finds the cheapest grouping of neighbors by dynamic programming, in cubic time.
 
+import ./laws { Grouping, cost_of, description_of, none_is_cheaper, piece_count }
 import ./steps { Step }
+
+part proofs/search
 
 // The cheapest way found to combine one run of neighbors. Its last step has `split` + 1 pieces on
 // the left. `is_consistent` says that every grouping of the run gives the same description.
@@ -15,6 +18,8 @@ pub fn cheapest<D: Owned + Copy + Equal>(
   cost: pure fn(D, D) -> Int,
   describe: pure fn(D, D) -> D,
 ) -> Found {
+  claim if result.is_exact { none_is_cheaper(result.cost, descriptions, cost, describe) }
+
   count = descriptions.size
   if count == 0 { return Found { steps: [], cost: 0, is_exact: true } }
 
@@ -28,13 +33,23 @@ pub fn cheapest<D: Owned + Copy + Equal>(
   }))
 
   for width in 1..count {
+    invariant rows.size == width and is_table(rows, descriptions, cost, describe)
+
     var row = List<Best<D>>()
-    for start in 0..count - width { row.push(best_of_run(rows, start, cost, describe)) }
+    for start in 0..count - width {
+      invariant row.size == start
+      invariant every done in 0..start { beats_all(row[done], rows, width, done, cost, describe) }
+
+      row.push(best_of_run(rows, start, cost, describe))
+    }
+
+    proof table_grows(rows, row, descriptions, cost, describe)
     rows.push(row)
   }
 
   // No step reads the description of the whole, so only the shorter runs have to be consistent.
   is_exact = count == 1 or rows[count - 2].all(best => best.is_consistent)
+  proof if is_exact { whole_is_cheapest(rows, descriptions, cost, describe) }
   Found { steps: chosen_steps(rows), cost: rows[count - 1][0].cost, is_exact }
 }
 
@@ -45,9 +60,15 @@ fn best_of_run<D: Owned + Copy + Equal>(
   cost: pure fn(D, D) -> Int,
   describe: pure fn(D, D) -> D,
 ) -> Best<D> {
+  claim beats_all(result, rows, rows.size, start, cost, describe)
+
   var best = joined(rows, start, 0, cost, describe)
   var is_consistent = best.is_consistent
   for split in 1..rows.size {
+    invariant every tried in 0..split {
+      beats(Best { ..best, is_consistent }, rows, rows.size, start, tried, cost, describe)
+    }
+
     other = joined(rows, start, split, cost, describe)
     if not other.is_consistent or other.description != best.description { is_consistent = false }
 

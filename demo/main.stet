@@ -2,13 +2,16 @@
 // and compares the work with a fold from the left.
 import foldplan
 
-data Shape { rows: Int, columns: Int }
+// With sides in this range, a prediction can't overflow.
+type Side = Int where 0 <= it <= 1_000_000
+
+data Shape { rows: Side, columns: Side }
 data Matrix { shape: Shape, cells: List<Int> }
 
 fn multiplications(a: Shape, b: Shape) -> Int { a.rows * a.columns * b.columns }
 fn product_shape(a: Shape, b: Shape) -> Shape { Shape { rows: a.rows, columns: b.columns } }
 
-fn sample_matrix(rows: Int, columns: Int) -> Matrix {
+fn sample_matrix(rows: Side, columns: Side) -> Matrix {
   Matrix { shape: Shape { rows, columns }, cells: List.filled_by(rows * columns, at => at % 7 - 3) }
 }
 

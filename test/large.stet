@@ -2,11 +2,28 @@
 import foldplan { Plan }
 import random
 
-data Shape { rows: Int, columns: Int }
+type Side = Int where 1 <= it <= 1000
+
+data Shape { rows: Side, columns: Side }
 
 fn multiplications(a: Shape, b: Shape) -> Int { a.rows * a.columns * b.columns }
 fn product_shape(a: Shape, b: Shape) -> Shape { Shape { rows: a.rows, columns: b.columns } }
-fn add(a: Int, b: Int) -> Int { a + b }
+
+// Where a file's bytes go in the joined file.
+data Extent { start: u32, end: u32 }
+
+fn bytes_copied(a: Extent, b: Extent) -> Int { Int(b.end) - Int(a.start) }
+fn joined_extent(a: Extent, b: Extent) -> Extent { Extent { start: a.start, end: b.end } }
+
+fn extents_of(sizes: [Int]) -> List<Extent> {
+  var extents = List<Extent>(), start = 0
+  for size in sizes {
+    extents.push(Extent { start: u32(start), end: u32(start + size) })
+    start += size
+  }
+
+  extents
+}
 
 fn random_sizes(count: Size) -> List<Int> {
   var rng = random.new(1)
@@ -59,7 +76,11 @@ fn main() {
   )
 
   sizes = random_sizes(1_000_000)
-  in_order = timed("a million files in order", false, () => foldplan.plan(sizes, add, add))
+  in_order = timed(
+    "a million files in order",
+    false,
+    () => foldplan.plan(extents_of(sizes), bytes_copied, joined_extent),
+  )
   check_order(in_order)
 
   any_order = timed("a million files in any order", true, () => {
