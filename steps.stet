@@ -33,17 +33,12 @@ pub fn keeps_order(steps: [Step], piece_count: Size) -> Bool {
 
   var ends = List.filled_by(piece_count, piece => piece + 1)
   for at, step in steps {
-    invariant ends.size == piece_count
     invariant every slot in 0..piece_count {
       ends[slot] == end_of(steps[..at], slot) and slot <= ends[slot] <= piece_count
     }
 
     invariant every done in 0..at { joins_neighbors(steps, done, piece_count) }
 
-    prove joins_neighbors(steps, at, piece_count)
-      == (step.left < step.right < piece_count
-        and ends[step.left] == step.right
-        and ends[step.right] != step.right)
     if not step.left < step.right < piece_count { return false }
     if ends[step.left] != step.right or ends[step.right] == step.right { return false }
     ends[step.left] = ends[step.right]
@@ -71,14 +66,12 @@ pub fn run<T, E>(
 
   var slots = List<T?>()
   for at, piece in take pieces {
-    invariant slots.size == at
     invariant every slot in 0..at { identical(slots[slot], some((old pieces)[slot])) }
 
     slots.push(piece)
   }
 
   for at, step in steps {
-    invariant slots.size == count
     invariant if is_a_fold {
       every slot in 0..count {
         end = end_of(steps[..at], slot)
@@ -89,7 +82,6 @@ pub fn run<T, E>(
     }
 
     proof if is_a_fold {
-      prove joins_neighbors(steps, at, count)
       folds_join(old pieces, step.left, step.right, end_of(steps[..at], step.right), combine)
     }
 

@@ -81,7 +81,6 @@ proof fn run_is_cheapest<D: Owned + Copy + Equal>(
   claim best.cost <= cost_of(grouping, start, descriptions, cost, describe)
 
   if grouping is :pair(left, right) {
-    prove beats(best, rows, piece_count(grouping) - 1, start, piece_count(left) - 1, cost, describe)
     run_is_cheapest(left, start, rows, descriptions, cost, describe)
     run_is_cheapest(right, start + piece_count(left), rows, descriptions, cost, describe)
   }
@@ -122,16 +121,6 @@ proof fn beats_grouping<D: Owned + Copy + Equal>(
 
   if grouping is :pair(left, right) {
     middle = piece_count(left)
-    width = rows.size - 2
-    prove beats(rows[width + 1][0], rows, width + 1, 0, middle - 1, cost, describe)
-    if middle <= width {
-      prove beats(rows[width][0], rows, width, 0, middle - 1, cost, describe)
-    }
-
-    if middle >= 2 {
-      prove beats(rows[width][1], rows, width, 1, middle - 2, cost, describe)
-    }
-
     run_is_cheapest(left, 0, rows, descriptions, cost, describe)
     run_is_cheapest(right, middle, rows, descriptions, cost, describe)
   }
