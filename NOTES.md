@@ -16,3 +16,13 @@
 4. A plan that was made by a shortcut says so.
 5. A plan's cost is what my predictions add up to over its steps.
 6. No other order of a plan's steps holds fewer intermediate results at once.
+
+## Other rules
+- Of groupings that cost the same, the full search prefers the one that leans left, so it keeps the
+  fold from the left if nothing beats it.
+- A predicted cost may be zero or negative. Only `plan_in_any_order` refuses a negative size, since
+  its method would no longer be the cheapest.
+- The predictions are called many times, also for groupings that aren't chosen, so they have to be
+  pure and to accept any two neighboring runs.
+- A run with the wrong number of pieces fails before it combines any. A run that fails drops its
+  pieces and the results so far.
