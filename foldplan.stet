@@ -120,12 +120,16 @@ pub fn plan_in_any_order(sizes: [Int]) -> Plan fails NegativeSize {
 // failure of `combine`, and drops the pieces and results that are left.
 pub fn Plan.run<T, E>(self, take pieces: List<T>, combine: fn(take T, take T) -> T fails E) -> T?
     fails E | WrongPieceCount {
-  claim if succeeds and @method != :smallest_first and laws.is_associative(combine) {
-    if old pieces.is_empty() {
-      result is none
-    } else {
-      identical(result, some(laws.folded(old pieces, 0, old pieces.size, combine)))
-    }
+  spec count = old pieces.size
+
+  claim if count != @piece_count { fails WrongPieceCount }
+  claim if count == @piece_count and @method != :smallest_first and laws.is_associative(combine) {
+    succeeds
+      and if count == 0 {
+        result is none
+      } else {
+        identical(result, some(laws.folded(old pieces, 0, count, combine)))
+      }
   }
 
   if pieces.size != @piece_count {
