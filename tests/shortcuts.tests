@@ -51,3 +51,46 @@ test "a shortcut joins equal files in a balanced tree" {
   quick = plan(List.filled(1024, 1), add, add)
   expect quick.cost == 1024 * 10 and quick.most_held() == 11
 }
+
+test "the shortest side may be at either end" {
+  last = plan(chain([30, 3, 100, 100, 1]), multiplications, product_shape, search_limit: 0)
+  expect "{last}" == "(0 (1 (2 3))) costs 10390 (shortcut)"
+
+  first = plan(chain([1, 100, 100, 3, 30]), multiplications, product_shape, search_limit: 0)
+  expect "{first}" == "(((0 1) 2) 3) costs 10390 (shortcut)"
+}
+
+// Random sides seldom come near the bound. Sides that differ this widely do.
+test "every chain of five very different matrices gets at most twice the least" {
+  choices = [1, 3, 10, 100]
+  for code in 0..1 << 12 {
+    shapes = chain(List.filled_by(6, at => choices[(code >> (2 * at)) & 3]))
+    quick = plan(shapes, multiplications, product_shape, search_limit: 0)
+    expect quick.cost <= 2 * plan(shapes, multiplications, product_shape).cost
+  }
+}
+
+test "a search never does worse than the shortcut, even if descriptions vary" (sizes: FewSizes) {
+  quick = plan(sizes.map(Int), erratic, lossy, search_limit: 0)
+  expect plan(sizes.map(Int), erratic, lossy).cost <= quick.cost
+}
+
+// The cost ignores `depth`, so the search finds the cheapest grouping, though it can't know that.
+data Nested { size: Int, depth: Int }
+
+fn nested(a: Nested, b: Nested) -> Nested {
+  Nested { size: a.size + b.size, depth: 2 * a.depth + b.depth + 1 }
+}
+
+test "when descriptions vary, what the search found is kept if it's cheaper" (sizes: FewSizes) {
+  pieces = sizes.map(size => Nested { size, depth: 0 })
+  best = plan(pieces, (a, b) => erratic(a.size, b.size), nested)
+  expect best.is_exact() == (sizes.size <= 3)
+  expect all_groupings(sizes.map(Int), erratic, add).map(other => other.cost).min() == best.cost
+}
+
+test "when descriptions vary, either the search or the shortcut may win" {
+  // The shortcut costs 53 for the first list, and the search finds 59 for the second.
+  expect "{plan([1, 2, 2, 10], erratic, lossy)}" == "((0 (1 2)) 3) costs 28 (shortcut)"
+  expect "{plan([1, 2, 2, 2], erratic, lossy)}" == "(0 (1 (2 3))) costs 54 (shortcut)"
+}
