@@ -3,6 +3,7 @@
 
 pub module
 
+import ./costs
 import ./laws
 import ./schedule
 import ./search
@@ -65,6 +66,9 @@ pub fn plan<D: Owned + Copy + Equal>(
 ) -> Plan {
   claim result.piece_count == descriptions.size and result.method != :smallest_first
   claim steps.is_in_order(result.steps, descriptions.size)
+  claim result.cost == costs.predicted_cost(result.steps, descriptions, cost, describe)
+  claim descriptions.is_empty()
+    or laws.is_cost_of_a_grouping(result.cost, descriptions, cost, describe)
   claim if result.is_exact() {
     laws.none_is_cheaper(result.cost, descriptions, cost, describe)
   }
@@ -79,7 +83,7 @@ pub fn plan<D: Owned + Copy + Equal>(
   found = search.cheapest(descriptions, cost, describe)
   if not found.is_exact {
     guess = shortcuts.best_guess(descriptions, cost, describe)
-    is_guess_cheaper = steps.total_cost(guess, descriptions, cost, describe) < found.cost
+    is_guess_cheaper = costs.total_cost(guess, descriptions, cost, describe) < found.cost
     chosen = if is_guess_cheaper { guess } else { found.steps }
     return plan_of(chosen, :shortcut_for_varying_descriptions, descriptions, cost, describe)
   }
@@ -101,7 +105,8 @@ fn plan_of<D: Owned + Copy>(
   ordered = schedule.fewest_held(proposed, piece_count)
   if not steps.keeps_order(ordered, piece_count) { panic("the steps reorder the pieces") }
 
-  total = steps.total_cost(ordered, descriptions, cost, describe)
+  total = costs.total_cost(ordered, descriptions, cost, describe)
+  proof costs.steps_cost_as_a_grouping(ordered, descriptions, cost, describe)
   Plan { piece_count, steps: ordered, cost: total, method }
 }
 

@@ -35,7 +35,7 @@ pub proof fn folds_join<T>(
 }
 
 // Any way to put parentheses in a run of pieces.
-pub type Grouping = piece | pair(Grouping, Grouping)
+pub spec type Grouping = piece | pair(Grouping, Grouping)
 
 pub spec fn piece_count(grouping: Grouping) -> Int {
   claim result >= 1
@@ -93,5 +93,18 @@ pub spec fn none_is_cheaper<D: Copy>(
     if piece_count(grouping) == descriptions.size {
       least <= cost_of(grouping, 0, descriptions, cost, describe)
     }
+  }
+}
+
+// Some grouping of all the pieces costs exactly `total`.
+pub spec fn is_cost_of_a_grouping<D: Copy>(
+  total: Int,
+  descriptions: [D],
+  cost: fn(D, D) -> Int,
+  describe: fn(D, D) -> D,
+) -> Bool {
+  any grouping: Grouping {
+    piece_count(grouping) == descriptions.size
+      and total == cost_of(grouping, 0, descriptions, cost, describe)
   }
 }

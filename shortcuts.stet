@@ -1,6 +1,7 @@
 // Groupings that take O(n log n) time to make, for when a full search can't promise the cheapest.
 
-import ./steps { Step, total_cost }
+import ./costs { total_cost }
+import ./steps { Step }
 
 // Returns the cheapest of a few groupings. One is the fold from the left, so it never costs more.
 pub fn best_guess<D: Owned + Copy>(

@@ -93,22 +93,6 @@ pub fn run<T, E>(
   if slots.is_empty() { none } else { slots[0].take() }
 }
 
-// Adds up the predicted cost of each step.
-pub fn total_cost<D: Owned + Copy>(
-  steps: [Step],
-  descriptions: [D],
-  cost: pure fn(D, D) -> Int,
-  describe: pure fn(D, D) -> D,
-) -> i128 {
-  var slots = copy descriptions, total: i128 = 0
-  for step in steps {
-    total += cost(slots[step.left], slots[step.right])
-    slots[step.left] = describe(slots[step.left], slots[step.right])
-  }
-
-  total
-}
-
 // Writes the pieces' positions with a pair of parentheses for each step, as in "((0 1) 2)".
 pub fn grouping_text(steps: [Step], piece_count: Size) -> Text {
   // Joining texts at each step would take quadratic time, so this links the pieces in the order
