@@ -74,6 +74,8 @@ pub fn plan<D: Owned + Copy + Equal>(
   }
 
   claim (result.method == :shortcut_for_many_pieces) == (descriptions.size > search_limit)
+  claim result.is_exact()
+    == (descriptions.size <= search_limit and laws.descriptions_agree(descriptions, describe))
 
   if descriptions.size > search_limit {
     guess = shortcuts.best_guess(descriptions, cost, describe)

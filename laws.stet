@@ -108,3 +108,28 @@ pub spec fn is_cost_of_a_grouping<D: Copy>(
       and total == cost_of(grouping, 0, descriptions, cost, describe)
   }
 }
+
+// A run of neighbors gets the same description however it's grouped. The whole list needn't, since
+// no step reads its description.
+pub spec fn descriptions_agree<D: Copy + Equal>(
+  descriptions: [D],
+  describe: fn(D, D) -> D,
+) -> Bool {
+  every a: Grouping {
+    every b: Grouping {
+      if piece_count(a) == piece_count(b) < descriptions.size {
+        every start in 0..=descriptions.size - piece_count(a) {
+          description_of(a, start, descriptions, describe)
+            == description_of(b, start, descriptions, describe)
+        }
+      }
+    }
+  }
+}
+
+pub spec fn from_the_left(count: Int) -> Grouping {
+  require count >= 1
+  claim piece_count(result) == count
+
+  if count == 1 { :piece } else { :pair(from_the_left(count - 1), :piece) }
+}

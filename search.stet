@@ -1,6 +1,9 @@
 // Finds the cheapest grouping of neighbors by dynamic programming, in cubic time.
 
-import ./laws { Grouping, cost_of, description_of, none_is_cheaper, piece_count }
+import ./laws {
+  Grouping, cost_of, description_of, descriptions_agree, from_the_left, none_is_cheaper,
+  piece_count,
+}
 import ./steps { Step }
 
 part proofs/search
@@ -19,6 +22,7 @@ pub fn cheapest<D: Owned + Copy + Equal>(
   describe: pure fn(D, D) -> D,
 ) -> Found {
   claim if result.is_exact { none_is_cheaper(result.cost, descriptions, cost, describe) }
+  claim result.is_exact == descriptions_agree(descriptions, describe)
 
   count = descriptions.size
   if count == 0 { return Found { steps: [], cost: 0, is_exact: true } }
@@ -34,6 +38,9 @@ pub fn cheapest<D: Owned + Copy + Equal>(
 
   for width in 1..count {
     invariant rows.size == width and is_table(rows, descriptions, cost, describe)
+    invariant every done in 0..width {
+      has_no_false_alarm(rows[done], done, descriptions, describe)
+    }
 
     var row = List<Best<D>>()
     for start in 0..count - width {
@@ -41,7 +48,9 @@ pub fn cheapest<D: Owned + Copy + Equal>(
 
       // This is the heart of the proof: no split of a run beats the one that's kept for it.
       invariant every done in 0..start { beats_all(row[done], rows, width, done, cost, describe) }
+      invariant has_no_false_alarm(row, width, descriptions, describe)
 
+      proof agreement_reaches_splits(start, rows, descriptions, cost, describe)
       row.push(best_of_run(rows, start, cost, describe))
     }
 
@@ -52,6 +61,7 @@ pub fn cheapest<D: Owned + Copy + Equal>(
   // No step reads the description of the whole, so only the shorter runs have to be consistent.
   is_exact = count == 1 or rows[count - 2].all(best => best.is_consistent)
   proof if is_exact { whole_is_cheapest(rows, descriptions, cost, describe) }
+  proof if is_exact { consistent_runs_agree(rows, descriptions, cost, describe) }
   Found { steps: chosen_steps(rows), cost: rows[count - 1][0].cost, is_exact }
 }
 
@@ -63,12 +73,17 @@ fn best_of_run<D: Owned + Copy + Equal>(
   describe: pure fn(D, D) -> D,
 ) -> Best<D> {
   claim beats_all(result, rows, rows.size, start, cost, describe)
+  claim result.is_consistent or not splits_agree(rows, rows.size, start, describe)
 
   var best = joined(rows, start, 0, cost, describe)
   var is_consistent = best.is_consistent
   for split in 1..rows.size {
     invariant every tried in 0..split {
       beats(Best { ..best, is_consistent }, rows, rows.size, start, tried, cost, describe)
+    }
+
+    invariant if splits_agree(rows, rows.size, start, describe) {
+      is_consistent and best.description == split_description(rows, rows.size, start, 0, describe)
     }
 
     other = joined(rows, start, split, cost, describe)

@@ -1,4 +1,5 @@
-// Why no grouping is cheaper than the one that the search finds.
+// Why no grouping is cheaper than the one that the search finds, and why it says that it's exact
+// just when the descriptions agree.
 
 part of search
 
@@ -70,7 +71,7 @@ proof fn run_is_cheapest<D: Owned + Copy + Equal>(
   cost: fn(D, D) -> Int,
   describe: fn(D, D) -> D,
 ) {
-  require is_table(rows, descriptions, cost, describe), rows.size == descriptions.size
+  require is_table(rows, descriptions, cost, describe), piece_count(grouping) <= rows.size
   require 0 <= start, start + piece_count(grouping) <= descriptions.size
 
   spec best = rows[piece_count(grouping) - 1][start]
@@ -123,5 +124,122 @@ proof fn beats_grouping<D: Owned + Copy + Equal>(
     middle = piece_count(left)
     run_is_cheapest(left, 0, rows, descriptions, cost, describe)
     run_is_cheapest(right, middle, rows, descriptions, cost, describe)
+  }
+}
+
+// The description that this split gives its run, or none unless both sides are consistent.
+spec fn split_description<D: Owned + Copy + Equal>(
+  rows: [List<Best<D>>],
+  width: Int,
+  start: Int,
+  split: Int,
+  describe: fn(D, D) -> D,
+) -> D? {
+  lefts = rows.get(split) else return none
+  rights = rows.get(width - 1 - split) else return none
+  left = lefts.get(start) else return none
+  right = rights.get(start + split + 1) else return none
+  if not (left.is_consistent and right.is_consistent) { return none }
+  describe(left.description, right.description)
+}
+
+spec fn splits_agree<D: Owned + Copy + Equal>(
+  rows: [List<Best<D>>],
+  width: Int,
+  start: Int,
+  describe: fn(D, D) -> D,
+) -> Bool {
+  first = split_description(rows, width, start, 0, describe)
+  first is not none and every split in 0..width {
+    split_description(rows, width, start, split, describe) == first
+  }
+}
+
+// If the descriptions agree, then every run in this row is consistent, unless it's the whole list.
+spec fn has_no_false_alarm<D: Owned + Copy + Equal>(
+  row: [Best<D>],
+  width: Int,
+  descriptions: [D],
+  describe: fn(D, D) -> D,
+) -> Bool {
+  width >= descriptions.size - 1
+    or not descriptions_agree(descriptions, describe)
+    or every best in row { best.is_consistent }
+}
+
+// If the descriptions agree and the shorter runs are consistent, then this run will be too.
+proof fn agreement_reaches_splits<D: Owned + Copy + Equal>(
+  start: Int,
+  rows: [List<Best<D>>],
+  descriptions: [D],
+  cost: fn(D, D) -> Int,
+  describe: fn(D, D) -> D,
+) {
+  require is_table(rows, descriptions, cost, describe), 0 <= start < descriptions.size - rows.size
+  require every width, row in rows { has_no_false_alarm(row, width, descriptions, describe) }
+  claim if descriptions_agree(descriptions, describe) and rows.size < descriptions.size - 1 {
+    splits_agree(rows, rows.size, start, describe)
+  }
+
+  if not descriptions_agree(descriptions, describe) or rows.size >= descriptions.size - 1 { return }
+  whole = description_of(from_the_left(rows.size + 1), start, descriptions, describe)
+  prove every split in 0..rows.size {
+    split_description(rows, rows.size, start, split, describe) == whole
+  } by {
+    left = from_the_left(split + 1)
+    right = from_the_left(rows.size - split)
+    run_is_cheapest(left, start, rows, descriptions, cost, describe)
+    run_is_cheapest(right, start + split + 1, rows, descriptions, cost, describe)
+    prove description_of(:pair(left, right), start, descriptions, describe) == whole
+  }
+}
+
+proof fn consistent_runs_agree<D: Owned + Copy + Equal>(
+  rows: [List<Best<D>>],
+  descriptions: [D],
+  cost: fn(D, D) -> Int,
+  describe: fn(D, D) -> D,
+) {
+  require is_table(rows, descriptions, cost, describe), rows.size == descriptions.size
+  require rows.size == 1 or every best in rows[rows.size - 2] { best.is_consistent }
+  claim descriptions_agree(descriptions, describe)
+
+  prove every grouping: Grouping {
+    if piece_count(grouping) < rows.size {
+      every start in 0..=rows.size - piece_count(grouping) {
+        description_of(grouping, start, descriptions, describe)
+          == rows[piece_count(grouping) - 1][start].description
+      }
+    }
+  } by {
+    width = piece_count(grouping) - 1
+    prove every start in 0..rows.size - width {
+      description_of(grouping, start, descriptions, describe) == rows[width][start].description
+    } by {
+      shorter_run_is_consistent(width, start, rows, descriptions, cost, describe)
+      run_is_cheapest(grouping, start, rows, descriptions, cost, describe)
+    }
+  }
+}
+
+proof fn shorter_run_is_consistent<D: Owned + Copy + Equal>(
+  width: Int,
+  start: Int,
+  rows: [List<Best<D>>],
+  descriptions: [D],
+  cost: fn(D, D) -> Int,
+  describe: fn(D, D) -> D,
+) {
+  require is_table(rows, descriptions, cost, describe), rows.size == descriptions.size
+  require 0 <= width < rows.size - 1, 0 <= start < rows.size - width
+  require every best in rows[rows.size - 2] { best.is_consistent }
+  decreases rows.size - width
+  claim rows[width][start].is_consistent
+
+  if width < rows.size - 2 {
+    outer = max(start - 1, 0)
+    shorter_run_is_consistent(width + 1, outer, rows, descriptions, cost, describe)
+    split = if start == 0 { width } else { 0 }
+    prove beats(rows[width + 1][outer], rows, width + 1, outer, split, cost, describe)
   }
 }
