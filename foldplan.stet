@@ -35,6 +35,7 @@ pub type Plan {
   pub readonly method: Method,
 }
   claim @method == :smallest_first or steps.is_in_order(@steps, @piece_count)
+  claim @method != :smallest_first or steps.is_complete(@steps, @piece_count)
 
 // A plan was run on a list of another length than it was made for.
 pub data WrongPieceCount { planned: Size, given: Size }
@@ -103,6 +104,8 @@ fn plan_of<D: Owned + Copy>(
   cost: pure fn(D, D) -> Int,
   describe: pure fn(D, D) -> D,
 ) -> Plan {
+  require method != :smallest_first
+
   piece_count = descriptions.size
   ordered = schedule.fewest_held(proposed, piece_count)
   if not steps.keeps_order(ordered, piece_count) { panic("the steps reorder the pieces") }
@@ -116,10 +119,19 @@ fn plan_of<D: Owned + Copy>(
 // result has that size. Calling this gives permission to reorder the pieces, so run the plan only
 // with a function that's commutative as well as associative, such as a merge of sorted lists.
 pub fn plan_in_any_order(sizes: [Int]) -> Plan fails NegativeSize {
+  claim fails == sizes.any(size => size < 0)
+  claim if succeeds {
+    result.piece_count == sizes.size and result.method == :smallest_first
+  }
+
+  claim if succeeds { steps.is_complete(result.steps, sizes.size) }
+
   if sizes.find_where(size => size < 0) is some(position) { fail NegativeSize { position } }
 
   found = smallest_first.cheapest(sizes)
   ordered = schedule.fewest_held(found.steps, sizes.size)
+  if not steps.uses_each_once(ordered, sizes.size) { panic("the steps drop or repeat a piece") }
+
   Plan { piece_count: sizes.size, steps: ordered, cost: found.cost, method: :smallest_first }
 }
 
@@ -130,7 +142,9 @@ pub fn Plan.run<T, E>(self, take pieces: List<T>, combine: fn(take T, take T) ->
   spec count = old pieces.size
 
   claim if count != @piece_count { fails WrongPieceCount }
-  claim if count == @piece_count and @method != :smallest_first and laws.is_associative(combine) {
+  claim if count == @piece_count
+      and laws.is_associative(combine)
+      and (@method != :smallest_first or laws.is_commutative(combine)) {
     succeeds
       and if count == 0 {
         result is none

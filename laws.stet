@@ -10,6 +10,12 @@ pub spec fn is_associative<T>(combine: fn(take T, take T) -> T) -> Bool {
   }
 }
 
+pub spec fn is_commutative<T>(combine: fn(take T, take T) -> T) -> Bool {
+  every a: T {
+    every b: T { identical(combine(a, b), combine(b, a)) }
+  }
+}
+
 // Folds the pieces start..end from the left.
 pub spec fn folded<T>(pieces: [T], start: Int, end: Int, combine: fn(take T, take T) -> T) -> T {
   require 0 <= start < end <= pieces.size

@@ -1,6 +1,8 @@
 // The steps of a plan, and what can be worked out by following them.
 
-import ./laws { folded, folds_join, is_associative }
+import ./laws { folded, folds_join, is_associative, is_commutative }
+
+part proofs/steps
 
 // Think of a row of slots, in which slot i starts out holding piece i. A step combines the values
 // in two slots, puts the result in `left` and leaves `right` empty. The answer ends up in slot 0.
@@ -48,6 +50,43 @@ pub fn keeps_order(steps: [Step], piece_count: Size) -> Bool {
   piece_count == 0 or ends[0] == piece_count
 }
 
+// Whether one of these steps has used up what was in a slot.
+pub spec fn is_emptied(steps: [Step], slot: Int) -> Bool {
+  any step in steps { step.right == slot }
+}
+
+// Whether the step at this position combines two different slots that both still hold a value.
+pub spec fn joins_full_slots(steps: [Step], at: Int, piece_count: Int) -> Bool {
+  require 0 <= at < steps.size
+
+  step = steps[at]
+  step.left < step.right < piece_count
+    and not is_emptied(steps[..at], step.left)
+    and not is_emptied(steps[..at], step.right)
+}
+
+// Whether the steps combine all the pieces into slot 0, in any order, and use nothing twice.
+pub spec fn is_complete(steps: [Step], piece_count: Int) -> Bool {
+  (every at in 0..steps.size { joins_full_slots(steps, at, piece_count) })
+    and every slot in 1..piece_count { is_emptied(steps, slot) }
+}
+
+pub fn uses_each_once(steps: [Step], piece_count: Size) -> Bool {
+  claim result == is_complete(steps, piece_count)
+
+  var is_empty = List.filled(piece_count, false)
+  for at, step in steps {
+    invariant every slot in 0..piece_count { is_empty[slot] == is_emptied(steps[..at], slot) }
+    invariant every done in 0..at { joins_full_slots(steps, done, piece_count) }
+
+    if not step.left < step.right < piece_count { return false }
+    if is_empty[step.left] or is_empty[step.right] { return false }
+    is_empty[step.right] = true
+  }
+
+  every slot in 1..piece_count { is_empty[slot] }
+}
+
 // Moves each value into the step that needs it, so nothing is copied or kept past its last use.
 pub fn run<T, E>(
   steps: [Step],
@@ -56,7 +95,9 @@ pub fn run<T, E>(
 ) -> T? fails E {
   spec count = old pieces.size
   spec is_a_fold = is_in_order(steps, count) and is_associative(combine)
-  claim if succeeds and is_a_fold {
+  spec is_a_shuffled_fold =
+    is_complete(steps, count) and is_associative(combine) and is_commutative(combine)
+  claim if succeeds and (is_a_fold or is_a_shuffled_fold) {
     if count == 0 {
       result is none
     } else {
@@ -71,6 +112,7 @@ pub fn run<T, E>(
     slots.push(piece)
   }
 
+  proof if count > 0 { full_slots_gather_to_fold(slots, old pieces, count, combine) }
   for at, step in steps {
     invariant if is_a_fold {
       every slot in 0..count {
@@ -81,6 +123,12 @@ pub fn run<T, E>(
       }
     }
 
+    invariant every slot in 0..count { slots[slot] is none or not is_emptied(steps[..at], slot) }
+    invariant if is_a_shuffled_fold and count > 0 {
+      identical(gathered(slots, count, combine), some(folded(old pieces, 0, count, combine)))
+    }
+
+    proof if is_a_shuffled_fold { step_keeps_gathered(slots, step, combine) }
     proof if is_a_fold {
       folds_join(old pieces, step.left, step.right, end_of(steps[..at], step.right), combine)
     }
@@ -90,6 +138,7 @@ pub fn run<T, E>(
     slots[step.left] = combine(left, right)
   }
 
+  proof if is_a_shuffled_fold and count > 0 { lone_slot_is_gathered(slots, count, combine) }
   if slots.is_empty() { none } else { slots[0].take() }
 }
 
