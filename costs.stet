@@ -1,9 +1,14 @@
 // What a list of steps is predicted to cost.
 
-import ./laws { Grouping, cost_of, description_of, is_cost_of_a_grouping, piece_count }
-import ./steps { Step, end_of, is_in_order, joins_neighbors }
+import ./laws {
+  Grouping, Merging, cost_of, description_of, is_cost_of_a_grouping, is_cost_of_a_merging,
+  piece_count, size_cost_of, sizes_of,
+}
+import ./steps {
+  Step, end_of, is_complete, is_emptied, is_in_order, joins_full_slots, joins_neighbors,
+}
 
-part proofs/costs
+part proofs/costs, proofs/size_costs
 
 // Whether the steps name only slots that exist.
 pub spec fn fit_in(steps: [Step], slot_count: Int) -> Bool {
@@ -63,6 +68,44 @@ pub fn total_cost<D: Owned + Copy>(
 
     total += cost(slots[step.left], slots[step.right])
     slots[step.left] = describe(slots[step.left], slots[step.right])
+  }
+
+  total
+}
+
+// The size of what's in a slot after these steps, when each result is as large as its two inputs.
+pub spec fn size_in(steps: [Step], slot: Int, sizes: [Int]) -> Int {
+  require 0 <= slot < sizes.size, fit_in(steps, sizes.size)
+
+  last = steps.last() else return sizes[slot]
+  earlier = steps[..steps.size - 1]
+  here = size_in(earlier, slot, sizes)
+  if slot == last.left { here + size_in(earlier, last.right, sizes) } else { here }
+}
+
+// What these steps cost, when each costs the sum of its two sizes.
+pub spec fn size_cost(steps: [Step], sizes: [Int]) -> Int {
+  require fit_in(steps, sizes.size)
+
+  last = steps.last() else return 0
+  earlier = steps[..steps.size - 1]
+  size_cost(earlier, sizes)
+    + size_in(earlier, last.left, sizes)
+    + size_in(earlier, last.right, sizes)
+}
+
+// Adds up the size of each step's result. `total_cost` can't, since a size may outgrow an Int.
+pub fn total_size(steps: [Step], sizes: [Int]) -> i128 {
+  claim fit_in(steps, sizes.size) and result == size_cost(steps, sizes)
+
+  var slots = sizes.map(size => i128(size)), total: i128 = 0
+  for at, step in steps {
+    invariant fit_in(steps[..at], sizes.size) and slots.size == sizes.size
+    invariant total == size_cost(steps[..at], sizes)
+    invariant every slot in 0..sizes.size { slots[slot] == size_in(steps[..at], slot, sizes) }
+
+    slots[step.left] += slots[step.right]
+    total += slots[step.left]
   }
 
   total

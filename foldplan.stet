@@ -125,6 +125,10 @@ pub fn plan_in_any_order(sizes: [Int]) -> Plan fails NegativeSize {
   }
 
   claim if succeeds { steps.is_complete(result.steps, sizes.size) }
+  claim if succeeds { result.cost == costs.size_cost(result.steps, sizes) }
+  claim if succeeds {
+    sizes.is_empty() or laws.is_cost_of_a_merging(result.cost, sizes)
+  }
 
   if sizes.find_where(size => size < 0) is some(position) { fail NegativeSize { position } }
 
@@ -132,7 +136,11 @@ pub fn plan_in_any_order(sizes: [Int]) -> Plan fails NegativeSize {
   ordered = schedule.fewest_held(found.steps, sizes.size)
   if not steps.uses_each_once(ordered, sizes.size) { panic("the steps drop or repeat a piece") }
 
-  Plan { piece_count: sizes.size, steps: ordered, cost: found.cost, method: :smallest_first }
+  total = costs.total_size(ordered, sizes)
+  if total != found.cost { panic("the steps don't cost what the method found") }
+
+  proof costs.steps_cost_as_a_merging(ordered, sizes)
+  Plan { piece_count: sizes.size, steps: ordered, cost: total, method: :smallest_first }
 }
 
 // Combines the pieces as planned, and returns none if there are none. It stops at the first

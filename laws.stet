@@ -139,3 +139,28 @@ pub spec fn from_the_left(count: Int) -> Grouping {
 
   if count == 1 { :piece } else { :pair(from_the_left(count - 1), :piece) }
 }
+
+// Any way to combine pieces in any order. Each piece is known by its size.
+pub spec type Merging = sized(Int) | merge(Merging, Merging)
+
+pub spec fn sizes_of(merging: Merging) -> [Int] {
+  claim result.size >= 1
+
+  match merging {
+    :sized(size) => [size]
+    :merge(left, right) => sizes_of(left) + sizes_of(right)
+  }
+}
+
+// Each step costs the total size of the pieces in it.
+pub spec fn size_cost_of(merging: Merging) -> Int {
+  :merge(left, right) = merging else return 0
+  size_cost_of(left) + size_cost_of(right) + sizes_of(merging).sum()
+}
+
+// Some order and grouping of all the pieces costs exactly `total`.
+pub spec fn is_cost_of_a_merging(total: Int, sizes: [Int]) -> Bool {
+  any merging: Merging {
+    is_permutation(sizes_of(merging), sizes) and total == size_cost_of(merging)
+  }
+}
