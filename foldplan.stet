@@ -130,6 +130,8 @@ pub fn plan_in_any_order(sizes: [Int]) -> Plan fails NegativeSize {
     sizes.is_empty() or laws.is_cost_of_a_merging(result.cost, sizes)
   }
 
+  claim if succeeds { laws.no_merging_is_cheaper(result.cost, sizes) }
+
   if sizes.find_where(size => size < 0) is some(position) { fail NegativeSize { position } }
 
   found = smallest_first.cheapest(sizes)

@@ -164,3 +164,10 @@ pub spec fn is_cost_of_a_merging(total: Int, sizes: [Int]) -> Bool {
     is_permutation(sizes_of(merging), sizes) and total == size_cost_of(merging)
   }
 }
+
+// No order and grouping of all the pieces costs less than `least`.
+pub spec fn no_merging_is_cheaper(least: Int, sizes: [Int]) -> Bool {
+  every merging: Merging {
+    if is_permutation(sizes_of(merging), sizes) { least <= size_cost_of(merging) }
+  }
+}

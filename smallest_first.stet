@@ -1,31 +1,55 @@
 // Finds the cheapest way to combine pieces in any order when a step costs the size of its result.
 // That's Huffman's method: always combine the two smallest.
 
+import ./laws { Merging, no_merging_is_cheaper, size_cost_of, sizes_of }
 import ./steps { Step }
+
+part proofs/lower_bound, proofs/smallest_first
 
 type Pile { size: i128, slot: Size }
 
 pub data Found { steps: List<Step>, cost: i128 }
 
-// No size may be negative.
 pub fn cheapest(sizes: [Int]) -> Found {
+  proved require every size in sizes { size >= 0 }
+  claim no_merging_is_cheaper(result.cost, sizes)
+
   var sorted = List.filled_by(sizes.size, slot => slot)
   sorted.sort_by_int(slot => sizes[slot])
+  spec rising = sorted.map(slot => sizes[slot])
+  proof sorted_slots_give_rising_sizes(sorted, sizes)
 
   // Each result is at least as large as the one before, so both queues stay sorted with no heap.
   var pieces = Deque<Pile>(), results = Deque<Pile>()
-  for slot in sorted { pieces.push_back(Pile { size: sizes[slot], slot }) }
+  for at, slot in sorted {
+    invariant is_queue_of(pieces.items(), rising[..at])
+
+    pieces.push_back(Pile { size: sizes[slot], slot })
+  }
 
   var found = Found { steps: [], cost: 0 }
-  for _ in 1..sizes.size {
+  spec var progress = Progress {}
+  for done in 1..sizes.size {
+    invariant progress.made.size == done - 1 and found.cost == progress.made.sum()
+    invariant is_between_steps(progress, rising)
+    invariant is_queue_of(pieces.items(), rising[progress.pieces_used..])
+    invariant is_queue_of(results.items(), progress.made[progress.results_used..])
+
     a = pop_smallest(edit pieces, edit results)
+    spec halfway = progress.after_pop(rising)
+    prove a.size == halfway.last
+    prove is_queue_of(pieces.items(), rising[halfway.pieces_used..])
+    prove is_queue_of(results.items(), halfway.made[halfway.results_used..])
     b = pop_smallest(edit pieces, edit results)
+    proof step_keeps_progress(progress, rising)
+    spec progress = progress.after_step(rising)
     step = Step { left: min(a.slot, b.slot), right: max(a.slot, b.slot) }
     results.push_back(Pile { size: a.size + b.size, slot: step.left })
     found.steps.push(step)
     found.cost += a.size + b.size
   }
 
+  proof least_sums_bound_every_merging(sizes, rising, progress.made)
   found
 }
 
