@@ -1,4 +1,5 @@
 import foldplan { NegativeSize, plan, plan_in_any_order }
+import random
 import ./models { add }
 
 test "the two smallest are combined first, wherever they are" {
@@ -35,6 +36,26 @@ test "no order or grouping beats the plan" (sizes: FewSizes) {
 test "nor when sizes tie or are zero" {
   sizes = [each(0..4), each(0..4), each(0..4), each(0..4), 2]
   expect plan_in_any_order(sizes).cost == least_cost(sizes)
+}
+
+// Sorts everything again at every step.
+fn two_smallest_cost(sizes: [Int]) -> i128 {
+  var piles = sizes.map(size => i128(size)), total: i128 = 0
+  while piles.size > 1 {
+    piles.sort()
+    piles[1] += piles[0]
+    total += piles[1]
+    _ = piles.remove(0)
+  }
+
+  total
+}
+
+test "a long list of sizes, small or huge, costs what the textbook method gives" (seed: u32) {
+  var rng = random.new(seed)
+  bits = 1 + rng.below(62)
+  sizes = List.filled_by(rng.below(100), _ => rng.below(1 << bits))
+  expect plan_in_any_order(sizes).cost == two_smallest_cost(sizes)
 }
 
 test "a run uses each piece once, and spends what the plan predicts" (sizes: List<u32>) {

@@ -14,6 +14,10 @@ test "a list gets a shortcut only if it's over the limit" {
   expect not plan(List.filled(default_search_limit + 1, 1), add, add).is_exact()
 }
 
+test "the limit is 500 pieces unless the caller says otherwise" {
+  expect default_search_limit == 500
+}
+
 test "a shortcut is a real grouping, at its real cost" (sizes: FewSizes) {
   quick = plan(sizes.map(Int), erratic, lossy, search_limit: 0)
   expect not quick.is_exact()
@@ -61,10 +65,11 @@ test "the shortest side may be at either end" {
 }
 
 // Random sides seldom come near the bound. Sides that differ this widely do.
-test "every chain of five very different matrices gets at most twice the least" {
+test "every short chain of very different matrices gets at most twice the least" {
   choices = [1, 3, 10, 100]
-  for code in 0..1 << 12 {
-    shapes = chain(List.filled_by(6, at => choices[(code >> (2 * at)) & 3]))
+  side_count = each(3..7)
+  for code in 0..1 << (2 * side_count) {
+    shapes = chain(List.filled_by(side_count, at => choices[(code >> (2 * at)) & 3]))
     quick = plan(shapes, multiplications, product_shape, search_limit: 0)
     expect quick.cost <= 2 * plan(shapes, multiplications, product_shape).cost
   }
