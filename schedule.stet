@@ -6,8 +6,8 @@
 import ./steps { Step }
 
 // `earlier` and `later` are the steps that make this step's inputs, in the order to run them, or
-// none for a piece. `peak` is the most results that are held while this step's result is made.
-type Node { earlier: Size?, later: Size?, peak: Int }
+// none for a piece.
+type Node { earlier: Size?, later: Size? }
 
 // Returns the same steps in the order that holds the fewest results. The steps have to combine all
 // the pieces, and each has to come after those that it needs.
@@ -16,6 +16,7 @@ pub fn fewest_held(steps: [Step], piece_count: Size) -> List<Step> {
 
   // A plan can be as deep as it's long, so this keeps its own stack. It lists the steps backward.
   var ordered = List<Step>(), pending = List<Int>()
+  ordered.reserve(steps.size)
   if not steps.is_empty() { pending.push(steps.size - 1) }
   while pending.pop() is some(at) {
     ordered.push(steps[at])
@@ -30,29 +31,30 @@ pub fn fewest_held(steps: [Step], piece_count: Size) -> List<Step> {
 // Returns a node for each step.
 fn tree_of(steps: [Step], piece_count: Size) -> List<Node> {
   var nodes = List<Node>(), made_by = List<Size?>.filled(piece_count, none)
+  nodes.reserve(steps.size)
+
+  // The most results that are held while each slot's value is made, which is 0 for a piece and at
+  // most 1 + log2 of the pieces. A byte each keeps them in the cache when the steps jump about.
+  var peaks = List.filled(piece_count, u8(0))
   for at, step in steps {
-    nodes.push(node_over(made_by[step.left], made_by[step.right], nodes))
+    // The input with the higher peak goes first, since its result waits while the other is made.
+    (earlier, later) = if peaks[step.left] >= peaks[step.right] {
+      (step.left, step.right)
+    } else {
+      (step.right, step.left)
+    }
+
+    nodes.push(Node { earlier: made_by[earlier], later: made_by[later] })
     made_by[step.left] = at
+    peaks[step.left] = peak_over(peaks[earlier], peaks[later])
   }
 
   nodes
 }
 
-// The input with the higher peak goes first, since its result waits while the other is made.
-fn node_over(left: Size?, right: Size?, nodes: [Node]) -> Node {
-  (earlier, later) = if peak_of(left, nodes) >= peak_of(right, nodes) {
-    (left, right)
-  } else {
-    (right, left)
-  }
-
-  own_peak = Int(earlier is not none) + Int(later is not none) + 1
-  peak = max(own_peak, max(peak_of(earlier, nodes), 1 + peak_of(later, nodes)))
-  Node { earlier, later, peak }
-}
-
-fn peak_of(input: Size?, nodes: [Node]) -> Int {
-  if input is some(at) { nodes[at].peak } else { 0 }
+fn peak_over(earlier: u8, later: u8) -> u8 {
+  own_peak = u8(earlier > 0) + u8(later > 0) + 1
+  max(own_peak, max(earlier, 1 + later))
 }
 
 // Counts the most results that are held at once when the steps are run in this order.

@@ -21,6 +21,7 @@ pub fn cheapest(sizes: [Int]) -> Found {
 
   // Each result is at least as large as the one before, so both queues stay sorted with no heap.
   var pieces = Deque<Pile>(), results = Deque<Pile>()
+  pieces.reserve(sizes.size)
   for at, slot in sorted {
     invariant is_queue_of(pieces.items(), rising[..at])
 
