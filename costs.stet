@@ -1,8 +1,8 @@
 // What a list of steps is predicted to cost.
 
 import ./laws {
-  Grouping, Merging, cost_of, description_of, is_cost_of_a_grouping, is_cost_of_a_merging,
-  piece_count, size_cost_of, sizes_of,
+  Grouping, Merging, cost_of, description_of, from_the_left, is_cost_of_a_grouping,
+  is_cost_of_a_merging, piece_count, size_cost_of, sizes_of,
 }
 import ./steps {
   Step, end_of, is_complete, is_emptied, is_in_order, joins_full_slots, joins_neighbors,

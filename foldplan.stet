@@ -78,27 +78,34 @@ pub fn plan<D: Owned + Copy + Equal>(
   claim result.is_exact()
     == (descriptions.size <= search_limit and laws.descriptions_agree(descriptions, describe))
 
+  // Planning never makes the work dearer, even by a shortcut.
+  claim result.cost <= laws.unplanned_cost(descriptions, cost, describe)
+
   if descriptions.size > search_limit {
     guess = shortcuts.best_guess(descriptions, cost, describe)
-    return plan_of(guess, :shortcut_for_many_pieces, descriptions, cost, describe)
+    return plan_of(guess.steps, guess.cost, :shortcut_for_many_pieces, descriptions, cost, describe)
   }
 
   found = search.cheapest(descriptions, cost, describe)
-  if not found.is_exact {
-    guess = shortcuts.best_guess(descriptions, cost, describe)
-    is_guess_cheaper = costs.total_cost(guess, descriptions, cost, describe) < found.cost
-    chosen = if is_guess_cheaper { guess } else { found.steps }
-    return plan_of(chosen, :shortcut_for_varying_descriptions, descriptions, cost, describe)
+  if found.is_exact {
+    return plan_of(found.steps, found.cost, :full_search, descriptions, cost, describe)
   }
 
-  exact = plan_of(found.steps, :full_search, descriptions, cost, describe)
-  if exact.cost != found.cost { panic("the chosen steps don't cost what the search found") }
-  exact
+  guess = shortcuts.best_guess(descriptions, cost, describe)
+  (chosen, least) = if guess.cost < found.cost {
+    (guess.steps, guess.cost)
+  } else {
+    (found.steps, found.cost)
+  }
+
+  plan_of(chosen, least, :shortcut_for_varying_descriptions, descriptions, cost, describe)
 }
 
-// Schedules and prices the steps that a method proposes, and checks that they keep the order.
+// Schedules the steps that a method proposes, and checks that they keep the order and cost what
+// the method said.
 fn plan_of<D: Owned + Copy>(
   proposed: [Step],
+  proposed_cost: i128,
   method: Method,
   descriptions: [D],
   cost: pure fn(D, D) -> Int,
@@ -111,6 +118,8 @@ fn plan_of<D: Owned + Copy>(
   if not steps.keeps_order(ordered, piece_count) { panic("the steps reorder the pieces") }
 
   total = costs.total_cost(ordered, descriptions, cost, describe)
+  if total != proposed_cost { panic("the steps don't cost what the method found") }
+
   proof costs.steps_cost_as_a_grouping(ordered, descriptions, cost, describe)
   Plan { piece_count, steps: ordered, cost: total, method }
 }
@@ -120,10 +129,8 @@ fn plan_of<D: Owned + Copy>(
 // with a function that's commutative as well as associative, such as a merge of sorted lists.
 pub fn plan_in_any_order(sizes: [Int]) -> Plan fails NegativeSize {
   claim fails == sizes.any(size => size < 0)
-  claim if succeeds {
-    result.piece_count == sizes.size and result.method == :smallest_first
-  }
-
+  claim if succeeds { result.piece_count == sizes.size }
+  claim if succeeds { result.method == :smallest_first and result.is_exact() }
   claim if succeeds { steps.is_complete(result.steps, sizes.size) }
   claim if succeeds { result.cost == costs.size_cost(result.steps, sizes) }
   claim if succeeds {

@@ -133,11 +133,22 @@ pub spec fn descriptions_agree<D: Copy + Equal>(
   }
 }
 
+// The grouping that a fold from the left makes.
 pub spec fn from_the_left(count: Int) -> Grouping {
   require count >= 1
   claim piece_count(result) == count
 
   if count == 1 { :piece } else { :pair(from_the_left(count - 1), :piece) }
+}
+
+// What it would cost to fold all the pieces from the left, with no plan at all.
+pub spec fn unplanned_cost<D: Copy>(
+  descriptions: [D],
+  cost: fn(D, D) -> Int,
+  describe: fn(D, D) -> D,
+) -> Int {
+  if descriptions.is_empty() { return 0 }
+  cost_of(from_the_left(descriptions.size), 0, descriptions, cost, describe)
 }
 
 // Any way to combine pieces in any order. Each piece is known by its size.

@@ -1,28 +1,37 @@
 // Groupings that take O(n log n) time to make, for when a full search can't promise the cheapest.
 
-import ./costs { total_cost }
+import ./costs { is_left_fold, left_fold_is_unplanned, total_cost }
+import ./laws { unplanned_cost }
 import ./steps { Step }
+
+pub data Guess { steps: List<Step>, cost: i128 }
 
 // Returns the cheapest of a few groupings. One is the fold from the left, so it never costs more.
 pub fn best_guess<D: Owned + Copy>(
   descriptions: [D],
   cost: pure fn(D, D) -> Int,
   describe: pure fn(D, D) -> D,
-) -> List<Step> {
+) -> Guess {
+  claim result.cost <= unplanned_cost(descriptions, cost, describe)
+
   count = descriptions.size
-  if count < 2 { return [] }
+  if count < 2 { return Guess { steps: [], cost: 0 } }
 
   // Folding outward from a matrix chain's shortest side costs at most twice the least (Chandra,
   // 1975), and that side is at one of these cuts. Cheapest pairs first suits costs such as size.
   cuts: List<Size> = [0, cheapest_cut(descriptions, cost, describe), count]
   var guesses = cuts.map(cut => fold_outward(cut, count))
   guesses.push(cheapest_pairs_first(descriptions, cost, describe))
-  best = guesses.find_min_by(guess => total_cost(guess, descriptions, cost, describe))
-  guesses.swap_remove(best else panic("there are four guesses"))
+  totals = guesses.map(guess => total_cost(guess, descriptions, cost, describe))
+  proof left_fold_is_unplanned(guesses[0], descriptions, cost, describe)
+  best = totals.find_min_by(total => total) else panic("there are four guesses")
+  Guess { steps: guesses.swap_remove(best), cost: totals[best] }
 }
 
 // Folds the pieces before the cut from the right and the rest from the left, and joins the two.
 fn fold_outward(cut: Size, count: Size) -> List<Step> {
+  claim if cut == 0 < count { result.size == count - 1 and is_left_fold(result) }
+
   var steps = List<Step>()
   for right in reverse 1..cut { steps.push(Step { left: right - 1, right }) }
   for right in cut + 1..count { steps.push(Step { left: cut, right }) }

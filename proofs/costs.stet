@@ -1,4 +1,5 @@
-// Why steps that only join neighbors cost what the grouping that they make does.
+// Why steps that only join neighbors cost what the grouping that they make does, and which steps
+// make the fold from the left.
 
 part of costs
 
@@ -128,5 +129,36 @@ pub proof fn steps_cost_as_a_grouping<D: Copy>(
     prove spent.sum() == spent[0]
     slots_add_up(steps, descriptions, cost, describe)
     slot_holds_its_grouping(steps, 0, descriptions, cost, describe)
+  }
+}
+
+// Whether the steps add one piece after another to slot 0.
+pub spec fn is_left_fold(steps: [Step]) -> Bool {
+  every at, step in steps { step.left == 0 and step.right == at + 1 }
+}
+
+pub proof fn left_fold_is_unplanned<D: Copy>(
+  steps: [Step],
+  descriptions: [D],
+  cost: fn(D, D) -> Int,
+  describe: fn(D, D) -> D,
+) {
+  require is_left_fold(steps), steps.size < descriptions.size
+
+  spec grouping = from_the_left(steps.size + 1)
+
+  claim every slot in steps.size + 1..descriptions.size {
+    identical(description_in(steps, slot, descriptions, describe), descriptions[slot])
+  }
+
+  claim identical(
+    description_in(steps, 0, descriptions, describe),
+    description_of(grouping, 0, descriptions, describe),
+  )
+  claim predicted_cost(steps, descriptions, cost, describe)
+    == cost_of(grouping, 0, descriptions, cost, describe)
+
+  if steps.size > 0 {
+    left_fold_is_unplanned(steps[..steps.size - 1], descriptions, cost, describe)
   }
 }
