@@ -60,8 +60,6 @@ pub fn total_cost<D: Owned + Copy>(
 
   var slots = copy descriptions, total: i128 = 0
   for at, step in steps {
-    invariant fit_in(steps[..at], descriptions.size) and slots.size == descriptions.size
-    invariant total == predicted_cost(steps[..at], descriptions, cost, describe)
     invariant every slot in 0..descriptions.size {
       identical(slots[slot], description_in(steps[..at], slot, descriptions, describe))
     }
@@ -101,7 +99,6 @@ pub fn total_size(steps: [Step], sizes: [Int]) -> i128 {
   var slots = sizes.map(size => i128(size)), total: i128 = 0
   for at, step in steps {
     invariant fit_in(steps[..at], sizes.size) and slots.size == sizes.size
-    invariant total == size_cost(steps[..at], sizes)
     invariant every slot in 0..sizes.size { slots[slot] == size_in(steps[..at], slot, sizes) }
 
     slots[step.left] += slots[step.right]

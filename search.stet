@@ -38,6 +38,8 @@ pub fn cheapest<D: Owned + Copy + Equal>(
 
   for width in 1..count {
     invariant rows.size == width and is_table(rows, descriptions, cost, describe)
+
+    // A run is only marked as inconsistent if some descriptions really disagree.
     invariant every done in 0..width {
       has_no_false_alarm(rows[done], done, descriptions, describe)
     }
@@ -48,7 +50,6 @@ pub fn cheapest<D: Owned + Copy + Equal>(
 
       // This is the heart of the proof: no split of a run beats the one that's kept for it.
       invariant every done in 0..start { beats_all(row[done], rows, width, done, cost, describe) }
-      invariant has_no_false_alarm(row, width, descriptions, describe)
 
       proof agreement_reaches_splits(start, rows, descriptions, cost, describe)
       row.push(best_of_run(rows, start, cost, describe))
@@ -80,10 +81,6 @@ fn best_of_run<D: Owned + Copy + Equal>(
   for split in 1..rows.size {
     invariant every tried in 0..split {
       beats(Best { ..best, is_consistent }, rows, rows.size, start, tried, cost, describe)
-    }
-
-    invariant if splits_agree(rows, rows.size, start, describe) {
-      is_consistent and best.description == split_description(rows, rows.size, start, 0, describe)
     }
 
     other = joined(rows, start, split, cost, describe)

@@ -32,9 +32,11 @@ pub fn cheapest(sizes: [Int]) -> Found {
   spec var progress = Progress {}
   for done in 1..sizes.size {
     invariant progress.made.size == done - 1 and found.cost == progress.made.sum()
-    invariant is_between_steps(progress, rising)
     invariant is_queue_of(pieces.items(), rising[progress.pieces_used..])
     invariant is_queue_of(results.items(), progress.made[progress.results_used..])
+
+    // This is the heart of the proof: what has been combined so far is the smallest there was.
+    invariant is_between_steps(progress, rising)
 
     a = pop_smallest(edit pieces, edit results)
     spec halfway = progress.after_pop(rising)

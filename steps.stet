@@ -77,7 +77,6 @@ pub fn uses_each_once(steps: [Step], piece_count: Size) -> Bool {
   var is_empty = List.filled(piece_count, false)
   for at, step in steps {
     invariant every slot in 0..piece_count { is_empty[slot] == is_emptied(steps[..at], slot) }
-    invariant every done in 0..at { joins_full_slots(steps, done, piece_count) }
 
     if not step.left < step.right < piece_count { return false }
     if is_empty[step.left] or is_empty[step.right] { return false }

@@ -37,20 +37,12 @@ spec fn all_join_neighbors(steps: [Step], count: Int) -> Bool {
   every at in 0..steps.size { joins_neighbors(steps, at, count) }
 }
 
-proof fn joins_fit(steps: [Step], count: Int) {
-  require all_join_neighbors(steps, count)
-  claim fit_in(steps, count)
-  claim if steps.size > 0 { all_join_neighbors(steps[..steps.size - 1], count) }
-}
-
 proof fn runs_are_apart(steps: [Step], count: Int, slot: Int, other: Int) {
   require all_join_neighbors(steps, count), 0 <= slot < count
   claim slot <= end_of(steps, slot) <= count
   claim if slot < other < end_of(steps, slot) { end_of(steps, other) == other }
 
   if steps.last() is some(last) {
-    joins_fit(steps, count)
-    prove joins_neighbors(steps, steps.size - 1, count)
     runs_are_apart(steps[..steps.size - 1], count, slot, other)
     runs_are_apart(steps[..steps.size - 1], count, last.right, other)
     runs_are_apart(steps[..steps.size - 1], count, slot, last.left)
@@ -82,8 +74,6 @@ proof fn slot_holds_its_grouping<D: Copy>(
   }
 
   if steps.last() is some(last) {
-    joins_fit(steps, descriptions.size)
-    prove joins_neighbors(steps, steps.size - 1, descriptions.size)
     slot_holds_its_grouping(steps[..steps.size - 1], slot, descriptions, cost, describe)
     slot_holds_its_grouping(steps[..steps.size - 1], last.right, descriptions, cost, describe)
   }
@@ -126,7 +116,6 @@ pub proof fn steps_cost_as_a_grouping<D: Copy>(
       slot_holds_its_grouping(steps, slot, descriptions, cost, describe)
     }
 
-    prove spent.sum() == spent[0]
     slots_add_up(steps, descriptions, cost, describe)
     slot_holds_its_grouping(steps, 0, descriptions, cost, describe)
   }

@@ -117,6 +117,8 @@ proof fn deep_sizes_are_no_smaller(merging: Merging, depth: Int, rising: [Int]) 
   if sizes.is_empty() { return }
   level = rising[sizes.size - 1]
   deep_shortfall_is_less(merging, depth, level)
+
+  // The merging has the same sizes as `rising`, so it has the same shortfall.
   permutation_sum(sizes_of(merging), rising, size => max(level - size, 0))
   prove shortfall(rising[sizes.size..], level) == 0
   prove shortfall(rising, level) == shortfall(rising[..sizes.size], level)
@@ -149,8 +151,6 @@ proof fn least_sums_bound_every_merging(sizes: [Int], rising: [Int], made: [Int]
   prove every merging: Merging {
     if is_permutation(sizes_of(merging), sizes) { made.sum() <= size_cost_of(merging) }
   } by {
-    permutation_transitive(sizes_of(merging), sizes, rising)
-    permutation_size(sizes_of(merging), rising)
     top_is_whole(merging, 0)
     deep_steps_cost_no_less(merging, 0, rising, made)
   }

@@ -239,7 +239,5 @@ proof fn shorter_run_is_consistent<D: Owned + Copy + Equal>(
   if width < rows.size - 2 {
     outer = max(start - 1, 0)
     shorter_run_is_consistent(width + 1, outer, rows, descriptions, cost, describe)
-    split = if start == 0 { width } else { 0 }
-    prove beats(rows[width + 1][outer], rows, width + 1, outer, split, cost, describe)
   }
 }

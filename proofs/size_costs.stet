@@ -38,28 +38,14 @@ proof fn slots_hold_mergings(steps: [Step], sizes: [Int]) {
 
   claim slots.sum(slot => spent_on(slot)) == size_cost(steps, sizes)
 
-  if steps.size > 0 {
-    prove joins_full_slots(steps, steps.size - 1, sizes.size)
-    slots_hold_mergings(steps[..steps.size - 1], sizes)
-  }
+  if steps.size > 0 { slots_hold_mergings(steps[..steps.size - 1], sizes) }
 }
 
 proof fn slots_keep_every_size(steps: [Step], sizes: [Int], size: Int) {
   require fit_in(steps, sizes.size), every step in steps { step.left != step.right }
   claim mergings_after(steps, sizes).sum(slot => copies_in(slot, size)) == sizes.count_of(size)
 
-  if steps.size > 0 {
-    slots_keep_every_size(steps[..steps.size - 1], sizes, size)
-  } else {
-    pieces_keep_every_size(sizes, size)
-  }
-}
-
-proof fn pieces_keep_every_size(sizes: [Int], size: Int) {
-  claim sizes.map(each => some(Merging.sized(each))).sum(slot => copies_in(slot, size))
-    == sizes.count_of(size)
-
-  if sizes.size > 0 { pieces_keep_every_size(sizes[..sizes.size - 1], size) }
+  if steps.size > 0 { slots_keep_every_size(steps[..steps.size - 1], sizes, size) }
 }
 
 pub proof fn steps_cost_as_a_merging(steps: [Step], sizes: [Int]) {
@@ -69,20 +55,13 @@ pub proof fn steps_cost_as_a_merging(steps: [Step], sizes: [Int]) {
   if sizes.is_empty() { return }
   slots = mergings_after(steps, sizes)
   slots_hold_mergings(steps, sizes)
-  prove every at, step in steps { step.left < step.right } by {
-    prove joins_full_slots(steps, at, sizes.size)
-  }
 
-  prove slots[0] is not none
   if slots[0] is some(whole) {
-    prove slots.sum(slot => spent_on(slot)) == size_cost_of(whole)
     prove every size in sizes_of(whole) + sizes {
       sizes_of(whole).count_of(size) == sizes.count_of(size)
     } by {
       slots_keep_every_size(steps, sizes, size)
       prove slots.sum(slot => copies_in(slot, size)) == copies_in(slots[0], size)
     }
-
-    prove is_permutation(sizes_of(whole), sizes)
   }
 }

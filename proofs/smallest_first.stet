@@ -66,8 +66,6 @@ proof fn sorted_slots_give_rising_sizes(sorted: [Int], sizes: [Int]) {
   claim is_permutation(sizes, sorted.map(slot => sizes[slot]))
 
   permutation_map(sorted, range_list(0, sizes.size), slot => sizes.get(slot) else 0)
-  prove range_list(0, sizes.size).map(slot => sizes.get(slot) else 0) == sizes
-  prove sorted.map(slot => sizes.get(slot) else 0) == sorted.map(slot => sizes[slot])
 }
 
 proof fn pop_takes_the_smallest(progress: Progress, rising: [Int]) {
@@ -80,34 +78,17 @@ proof fn pop_takes_the_smallest(progress: Progress, rising: [Int]) {
   claim used_sum(next, rising) == used_sum(progress, rising) + next.last
 }
 
-// Moving the cut adds items of at least `level`, or drops items of at most that.
-proof fn moving_a_cut(xs: [Int], cut: Int, level: Int, moved: Int) {
-  require is_cut_at(xs, cut, level), 0 <= moved <= xs.size
-  decreases (moved - cut).abs()
-  claim xs[..moved].sum() >= xs[..cut].sum() + (moved - cut) * level
-
-  if moved > cut { moving_a_cut(xs, cut, level, moved - 1) }
-  if moved < cut { moving_a_cut(xs, cut, level, moved + 1) }
-}
-
+// Any other choice of as many inputs gives up some of at most `last` for some of at least that.
 proof fn used_sum_is_least(progress: Progress, rising: [Int], pieces: Int, results: Int) {
   require took_the_smallest(progress, rising)
   require 0 <= pieces <= rising.size, 0 <= results <= progress.made.size
   require pieces + results == progress.pieces_used + progress.results_used
   claim used_sum(progress, rising) <= rising[..pieces].sum() + progress.made[..results].sum()
-
-  moving_a_cut(rising, progress.pieces_used, progress.last, pieces)
-  moving_a_cut(progress.made, progress.results_used, progress.last, results)
 }
 
 proof fn least_sums_grow(rising: [Int], made: [Int], size: Int) {
   require has_least_sums(rising, made), is_least_sum(rising, made + [size], made.size + 1)
   claim has_least_sums(rising, made + [size])
-
-  prove every count in 0..=made.size { is_least_sum(rising, made + [size], count) } by {
-    prove is_least_sum(rising, made, count)
-    prove every end in 0..=count { (made + [size])[..end] == made[..end] }
-  }
 }
 
 proof fn step_keeps_progress(progress: Progress, rising: [Int]) {
@@ -120,9 +101,7 @@ proof fn step_keeps_progress(progress: Progress, rising: [Int]) {
   count = next.made.size
   pop_takes_the_smallest(progress, rising)
   pop_takes_the_smallest(first, rising)
-  prove took_the_smallest(next, rising)
   prove next.made[..next.results_used] == progress.made[..next.results_used]
-  prove next.made.sum() == used_sum(next, rising)
   prove every results in 0..count {
     if 2 * count - results <= rising.size {
       next.made.sum() <= rising[..2 * count - results].sum() + next.made[..results].sum()

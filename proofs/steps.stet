@@ -37,15 +37,6 @@ proof fn lone_slot_is_gathered<T>(slots: [T?], end: Int, combine: fn(take T, tak
   if end > 1 { lone_slot_is_gathered(slots, end - 1, combine) }
 }
 
-proof fn merges_regroup<T>(a: T?, b: T?, c: T?, combine: fn(take T, take T) -> T) {
-  require is_associative(combine), is_commutative(combine)
-
-  spec in_order = merged(merged(a, b, combine), c, combine)
-
-  claim identical(in_order, merged(a, merged(b, c, combine), combine))
-  claim identical(in_order, merged(merged(a, c, combine), b, combine))
-}
-
 // Any one slot can be folded in last.
 proof fn slot_can_go_last<T>(slots: [T?], slot: Int, end: Int, combine: fn(take T, take T) -> T) {
   require 0 <= slot < slots.size, 0 <= end <= slots.size
@@ -58,11 +49,7 @@ proof fn slot_can_go_last<T>(slots: [T?], slot: Int, end: Int, combine: fn(take 
     if slot < end { merged(others, slots[slot], combine) } else { others },
   )
 
-  if end > 0 {
-    slot_can_go_last(slots, slot, end - 1, combine)
-    earlier = gathered(slots.with_item_at(slot, none), end - 1, combine)
-    merges_regroup(earlier, slots[slot], slots[end - 1], combine)
-  }
+  if end > 0 { slot_can_go_last(slots, slot, end - 1, combine) }
 }
 
 proof fn step_keeps_gathered<T>(slots: [T?], step: Step, combine: fn(take T, take T) -> T) {
@@ -77,5 +64,4 @@ proof fn step_keeps_gathered<T>(slots: [T?], step: Step, combine: fn(take T, tak
   slot_can_go_last(slots.with_item_at(step.left, none), step.right, slots.size, combine)
   slot_can_go_last(after, step.left, slots.size, combine)
   prove identical(after.with_item_at(step.left, none), rest)
-  merges_regroup(gathered(rest, slots.size, combine), slots[step.left], slots[step.right], combine)
 }
