@@ -11,7 +11,7 @@ type Pile { size: i128, slot: Size }
 pub data Found { steps: List<Step>, cost: i128 }
 
 pub fn cheapest(sizes: [Int]) -> Found {
-  proved require every size in sizes { size >= 0 }
+  require every size in sizes { size >= 0 }
   claim no_merging_is_cheaper(result.cost, sizes)
 
   var sorted = List.filled_by(sizes.size, slot => slot)
