@@ -10,12 +10,15 @@
 - **What is "few" intermediate results?** It's taken as their number, and not their size.
 
 ## Rules that must always hold
-1. With an associative function, running a plan gives what folding from the left gives.
+1. With an associative function, running a plan gives what folding from the left gives. For a plan
+   in any order, the function has to be commutative too.
 2. My pieces are never reordered unless I allowed it, and none is dropped or used twice.
 3. No grouping costs less than a plan that says it's exact.
-4. A plan that was made by a shortcut says so.
+4. A plan that was made by a shortcut says so, and a shortcut is only taken when the list is over
+   the limit or its descriptions depend on the grouping.
 5. A plan's cost is what my predictions add up to over its steps.
 6. No other order of a plan's steps holds fewer intermediate results at once.
+7. No plan from `plan` is predicted to cost more than folding from the left.
 
 ## Other rules
 - Of groupings that cost the same, the full search prefers the one that leans left, so it keeps the
@@ -23,6 +26,7 @@
 - A predicted cost may be zero or negative. Only `plan_in_any_order` refuses a negative size, since
   its method would no longer be the cheapest.
 - The predictions are called many times, also for groupings that aren't chosen, so they have to be
-  pure and to accept any two neighboring runs.
+  pure and to accept any two neighboring runs. They're never asked about any other pair.
+- When descriptions vary, the plan is the cheaper of what the search and the shortcut found.
 - A run with the wrong number of pieces fails before it combines any. A run that fails drops its
   pieces and the results so far.

@@ -37,26 +37,48 @@ demo/main.stet multiplies matrices and merges sorted lists. Build it with `stet 
 than folding from the left, and for a chain of matrices it costs at most twice the least.
 - **There are more than `search_limit` pieces.** The full search takes cubic time and quadratic
   memory: about 0.1 s for 500 matrices. The shortcut takes about 2 s for a million pieces, and
-  `plan_in_any_order` about 0.05 s.
+  `plan_in_any_order` under 0.1 s.
 - **A run of pieces gets different descriptions in different groupings,** as can happen with
   estimates that are rounded.
 
 ## What's proved
-- For an associative function, running a plan from `plan` gives the same result as folding from
-  the left, shortcut or not. This rests on the plan joining only neighbors and using each piece
-  once, which is checked on every call by a check that's proved right.
-- If a plan from `plan` says that it's exact, no grouping of neighbors is predicted to cost less.
-  That its steps add up to that least cost is checked on every call, by a sum that's only tested.
-- Every list over `search_limit` gets a plan that's marked as a shortcut.
+Of every plan from `plan`:
+- With an associative function, running it gives the same result as folding from the left.
+- Its cost is what your predictions add up to over its steps, and is the cost of a real grouping.
+- If it says that it's exact, no grouping of neighbors is predicted to cost less.
+- It says that it's exact just when the list is within `search_limit`, and each run of neighbors
+  short of the whole gets the same description in every grouping. Otherwise `method` says which of
+  the two reasons made it a shortcut.
+- Shortcut or not, it's never predicted to cost more than folding from the left.
 
-The proofs are checked with Int pieces and descriptions, and cover calls that return. They hold for
-any functions that you pass, if those have no effects and never fail, panic or overflow.
+Of every plan from `plan_in_any_order`, which fails just when a size is negative:
+- With an associative and commutative function, running it gives the same result as folding from
+  the left.
+- Its cost is the sum of the sizes that its steps combine, and no order or grouping costs less.
+
+A run with the wrong number of pieces fails with `WrongPieceCount`.
+
+### What's checked on every call
+The code that lists a plan's steps and orders them isn't proved. So before a plan is returned, its
+steps are checked, and planning panics if they fail. The checks are proved right, and the proofs
+above rest on them:
+- The steps use each piece once, and those from `plan` join only neighbors.
+- They add up to the cost that the search, the shortcut or the quick method found.
+
+### Where the proofs stop
+- They cover calls that return. That no check or guard ever panics is only tested.
+- They hold for any functions that you pass, if those have no effects and never fail, panic or
+  overflow.
+- They're checked with Int pieces and descriptions. Other descriptions need an `==` that tells apart
+  any two that your predictions would, or a plan may wrongly say that it's exact.
 
 ## What's only tested
-- Against trying every possibility on short lists: that `plan_in_any_order` is the cheapest, and
-  that no other order of a plan's steps holds fewer results.
-- That a run spends the plan's cost and holds what `most_held()` says, and that a plan in any order
-  uses each piece once.
-- That a list within the limit gets an exact plan if its descriptions don't depend on the grouping.
-- The limits above on what a shortcut costs, and on `most_held()`.
+- That no other order of a plan's steps holds fewer results, against trying every order on plans of
+  up to 16 pieces, and the limit on `most_held()`.
+- That a run makes exactly the plan's steps, so that it spends the plan's cost, holds what
+  `most_held()` says and stops at the first failure.
+- That a shortcut for matrices costs at most twice the least, and that when descriptions vary, the
+  plan is the cheaper of what the search and the shortcut found.
+- That the predictions are only asked about neighbors, with the left one first.
+- The text of `grouping()` and of a printed plan, and the position that `NegativeSize` gives.
 - That planning and running finish without a panic, on up to a million pieces.
