@@ -59,6 +59,12 @@ test "pieces needn't be copyable" {
   expect best.run(rolls, (a, b) => Roll { meters: a.meters + b.meters })?.meters == 12
 }
 
+test "a piece or a result may itself be none" {
+  pieces: List<Int?> = [none, none, each(none, some(7)), none]
+  answer = plan([1, 1, 1, 1], add, add).run(pieces, (a, b) => if a is none { b } else { a })
+  expect answer == some(pieces[2])
+}
+
 test "a run holds as many results as the plan says" (sizes: Sizes) {
   best = plan(sizes.map(Int), erratic, add)
   var held = 0, most = 0

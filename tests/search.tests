@@ -1,6 +1,6 @@
 import foldplan { plan }
 import ./models {
-  FewSizes, add, all_groupings, chain, erratic, expect_honest, lossy, multiplications,
+  FewSizes, Shape, add, all_groupings, chain, erratic, expect_honest, lossy, multiplications,
   product_shape,
 }
 
@@ -18,6 +18,32 @@ test "no pieces, or one, take no steps" (size: Int) {
 
 test "a tie keeps the fold from the left" {
   expect plan([1, 1, 1, 1], (_, _) => 7, add).grouping() == "(((0 1) 2) 3)"
+}
+
+// Costs of 0 or 1 tie often.
+fn coin(a: Int, b: Int) -> Int { erratic(a, b).floor_mod(2) }
+
+test "the fold from the left is kept whenever nothing beats it" (sizes: FewSizes) {
+  var size = Int(sizes[0]), spent = 0, text = "0"
+  for at in 1..sizes.size {
+    spent += coin(size, sizes[at])
+    size += sizes[at]
+    text = "({text} {at})"
+  }
+
+  best = plan(sizes.map(Int), coin, add)
+  expect (best.grouping() == text) == (best.cost == spent)
+}
+
+fn capped_multiplications(a: Shape, b: Shape) -> Int {
+  (a.rows * a.columns).checked_mul(b.columns) else Int.max_value()
+}
+
+test "a cost that's too large for an Int can be capped, and the plan avoids that step" {
+  // Joining (1 2) to (3 4) would take 27 * 10^18 multiplications.
+  long = 3_000_000
+  best = plan(chain([1, long, 1, long, 1, long, 1]), capped_multiplications, product_shape)
+  expect "{best}" == "(((0 1) (2 3)) (4 5)) costs 9000002 (exact)"
 }
 
 test "a total may be too large for an Int" {
@@ -50,4 +76,15 @@ test "descriptions that depend on the grouping make a shortcut" {
 
 test "the description of the whole may vary, since no step reads it" {
   expect plan([40, 20, 10], add, lossy).is_exact()
+}
+
+fn longer_first(a: List<Int>, b: List<Int>) -> List<Int> {
+  if a.size >= b.size { a + b } else { b + a }
+}
+
+// Sets would hide the difference from `==`. See the open question in NOTES.md.
+test "lists whose order depends on the grouping make a shortcut" {
+  lists = [0, 3, 1, 2].map(key => List.filled(1, key))
+  best = plan(lists, (a, b) => (a[0] - b[0]).abs(), longer_first)
+  expect "{best}" == "(0 (1 (2 3))) costs 4 (shortcut)"
 }
