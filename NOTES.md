@@ -1,13 +1,25 @@
 # Notes
 
 ## Open questions about the spec
+- **Should a description that holds a Set, a Map or a float be refused?** It's accepted, and that
+  can break rule 3, since the search takes equal descriptions to be the same and `==` ignores a
+  Set's order. Take the Sets {0}, {3}, {1} and {2}, add the smaller to the larger, and let a step
+  cost the distance between the first keys. The plan says that 5 is exact, though `(0 (1 (2 3)))`
+  costs 4. Its answer and its own cost are still right. Asking for `D: Key` in `plan` would rule
+  this out, but would also refuse every such description whose predictions are sound.
+- **Should a cost be wider than an Int?** The caller's prediction can overflow on a grouping that
+  would never be chosen. Six matrices with sides 1, 3,000,000, 1, 3,000,000 and so on panic that
+  way, though the best plan costs only 9,000,002. The caller has to cap the cost. An i128 would
+  avoid that, but would change `plan`'s signature, and its totals could then overflow.
 - **Is the quicker method a shortcut?** Combining the two smallest pieces first gives a cheapest
   plan, so it's reported as exact. A plan's `method` still names it. Only a method that can miss
   the cheapest grouping is called a shortcut.
 - **May a description depend on the grouping?** The spec says that any grouping gives the same
   answer, so the search keeps one description for each run of neighbors. If the caller's
   predictions disagree about a run, as rounded estimates can, the plan is marked as a shortcut.
-- **What is "few" intermediate results?** It's taken as their number, and not their size.
+- **What is "few" intermediate results?** It's taken as their number, and not their size. So
+  another order of the same steps may need less memory. For matrices with sides 100, 100, 1000, 1,
+  10, 100, 100, 100 and 1, the plan's results take 300 cells at once, where 201 would do.
 
 ## Rules that must always hold
 1. With an associative function, running a plan gives what folding from the left gives. For a plan
@@ -27,6 +39,7 @@
   its method would no longer be the cheapest.
 - The predictions are called many times, also for groupings that aren't chosen, so they have to be
   pure and to accept any two neighboring runs. They're never asked about any other pair.
+- Descriptions are compared with `==`, so one that holds a NaN counts as varying.
 - When descriptions vary, the plan is the cheaper of what the search and the shortcut found.
 - A run with the wrong number of pieces fails before it combines any. A run that fails drops its
   pieces and the results so far.

@@ -24,7 +24,7 @@ demo/main.stet multiplies matrices and merges sorted lists. Build it with `stet 
 
 | Call | What it does |
 |-|-|
-| `plan(descriptions, cost, describe, search_limit = 500)` | Finds the cheapest grouping of neighbors, and keeps the pieces in order. A description is any value that can be copied and compared. |
+| `plan(descriptions, cost, describe, search_limit = 500)` | Finds the cheapest grouping of neighbors, and keeps the pieces in order. A description is any value that owns its data, and can be copied and compared. |
 | `plan_in_any_order(sizes)` | Finds the cheapest plan much more quickly, when a step costs the sum of two sizes. Calling it is your permission to reorder, so your function has to be commutative too. A negative size fails. |
 | `plan.run(pieces, combine)` | Returns the answer, or none if there are no pieces. It fails if `combine` does, or if the plan was made for another number of pieces. |
 | `plan.cost`, `plan.grouping()` | The predicted total, as an i128, and the grouping as text. |
@@ -32,12 +32,20 @@ demo/main.stet multiplies matrices and merges sorted lists. Build it with `stet 
 | `plan.steps` | The execution order, if you'd rather run it yourself. With piece i in slot i, each step is `slots[left] = combine(slots[left], slots[right])`, and the answer ends up in slot 0. |
 | `plan.most_held()` | The most results that exist at once, counting the one being made. It's at most 1 + log2 of the number of pieces. |
 
+## Writing the predictions
+- **They're also asked about groupings that aren't chosen,** whose costs can be far larger. If one
+  overflows there, planning panics, as the usual cost for matrices can once their sides reach about
+  two million. So cap such a cost, as in `x.checked_mul(y) else Int.max_value()`.
+- **They mustn't read what `==` ignores,** such as the order of a Set or a Map, or the sign of a
+  float's zero. Otherwise a plan may say that it's exact when a cheaper one exists. If an order
+  matters, keep it in a List.
+
 ## Shortcuts
 `plan` takes a shortcut in two cases, and `is_exact()` is then false. A shortcut never costs more
 than folding from the left, and for a chain of matrices it costs at most twice the least.
 - **There are more than `search_limit` pieces.** The full search takes cubic time and quadratic
-  memory: about 0.1 s for 500 matrices. The shortcut takes about 2 s for a million pieces, and
-  `plan_in_any_order` under 0.1 s.
+  memory: 0.1 to 0.3 s for 500 matrices. The shortcut takes about 2 s for a million pieces, and
+  `plan_in_any_order` about 0.1 s.
 - **A run of pieces gets different descriptions in different groupings,** as can happen with
   estimates that are rounded.
 
@@ -68,9 +76,11 @@ above rest on them:
 ### Where the proofs stop
 - They cover calls that return. That no check or guard ever panics is only tested.
 - They hold for any functions that you pass, if those have no effects and never fail, panic or
-  overflow.
-- They're checked with Int pieces and descriptions. Other descriptions need an `==` that tells apart
-  any two that your predictions would, or a plan may wrongly say that it's exact.
+  overflow. So a run whose function writes files, or can fail, isn't covered.
+- Associative means exactly so. Float arithmetic isn't, so a plan may round differently from the
+  fold from the left.
+- They're checked with Int pieces and descriptions. For other descriptions, "exact" holds only if
+  your predictions read nothing that `==` ignores.
 
 ## What's only tested
 - That no other order of a plan's steps holds fewer results, against trying every order on plans of
@@ -79,6 +89,7 @@ above rest on them:
   `most_held()` says and stops at the first failure.
 - That a shortcut for matrices costs at most twice the least, and that when descriptions vary, the
   plan is the cheaper of what the search and the shortcut found.
+- That the full search keeps the fold from the left if nothing beats it.
 - That the predictions are only asked about neighbors, with the left one first.
 - The text of `grouping()` and of a printed plan, and the position that `NegativeSize` gives.
 - That planning and running finish without a panic, on up to a million pieces.

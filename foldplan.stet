@@ -57,6 +57,9 @@ NegativeSize is Shown {
 // description for each piece. Given the descriptions of two neighbors, `cost` predicts what
 // combining them costs, and `describe` predicts the description of the result.
 //
+// Both are also asked about groupings that aren't chosen, so cap a cost that could overflow. They
+// mustn't read what `==` ignores, such as a Set's order, or the plan may wrongly say it's exact.
+//
 // The search takes cubic time and quadratic memory, so a list of more than `search_limit` pieces
 // gets a shortcut. So does one in which a run's description depends on how the run is grouped.
 pub fn plan<D: Owned + Copy + Equal>(
