@@ -88,3 +88,15 @@ test "lists whose order depends on the grouping make a shortcut" {
   best = plan(lists, (a, b) => (a[0] - b[0]).abs(), longer_first)
   expect "{best}" == "(0 (1 (2 3))) costs 4 (shortcut)"
 }
+
+fn smaller_into_larger(a: Set<Int>, b: Set<Int>) -> Set<Int> {
+  if a.size >= b.size { a.union(b) } else { b.union(a) }
+}
+
+fn first_key_distance(a: Set<Int>, b: Set<Int>) -> Int { (a.keys()[0] - b.keys()[0]).abs() }
+
+test "a plan isn't called exact when the order of a Set makes another grouping cheaper" {
+  sets = [0, 3, 1, 2].map(key => Set.of([key]))
+  best = plan(sets, first_key_distance, smaller_into_larger)
+  expect_honest(best, all_groupings(sets, first_key_distance, smaller_into_larger))
+}
