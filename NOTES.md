@@ -1,12 +1,6 @@
 # Notes
 
 ## Open questions about the spec
-- **Should a description that holds a Set, a Map or a float be refused?** It's accepted, and that
-  can break rule 3, since the search takes equal descriptions to be the same and `==` ignores a
-  Set's order. Take the Sets {0}, {3}, {1} and {2}, add the smaller to the larger, and let a step
-  cost the distance between the first keys. The plan says that 5 is exact, though `(0 (1 (2 3)))`
-  costs 4. Its answer and its own cost are still right. Asking for `D: Key` in `plan` would rule
-  this out, but would also refuse every such description whose predictions are sound.
 - **Should a cost be wider than an Int?** The caller's prediction can overflow on a grouping that
   would never be chosen. Six matrices with sides 1, 3,000,000, 1, 3,000,000 and so on panic that
   way, though the best plan costs only 9,000,002. The caller has to cap the cost. An i128 would
@@ -25,12 +19,15 @@
 1. With an associative function, running a plan gives what folding from the left gives. For a plan
    in any order, the function has to be commutative too.
 2. My pieces are never reordered unless I allowed it, and none is dropped or used twice.
-3. No grouping costs less than a plan that says it's exact.
+3. No grouping costs less than a plan that says it's exact, whatever I use as a description and
+   whatever my predictions read of it.
 4. A plan that was made by a shortcut says so, and a shortcut is only taken when the list is over
-   the limit or its descriptions depend on the grouping.
+   the limit, when its descriptions depend on the grouping, or when the full search was made but
+   their equality can't be relied on. That last reason is given just by `plan_inexact`, whenever
+   neither of the others applies, so its plans never say that they're exact.
 5. A plan's cost is what my predictions add up to over its steps.
 6. No other order of a plan's steps holds fewer intermediate results at once.
-7. No plan from `plan` is predicted to cost more than folding from the left.
+7. No plan from `plan` or `plan_inexact` is predicted to cost more than folding from the left.
 
 ## Other rules
 - Of groupings that cost the same, the full search prefers the one that leans left, so it keeps the

@@ -24,7 +24,8 @@ demo/main.stet multiplies matrices and merges sorted lists. Build it with `stet 
 
 | Call | What it does |
 |-|-|
-| `plan(descriptions, cost, describe, search_limit = 500)` | Finds the cheapest grouping of neighbors, and keeps the pieces in order. A description is any value that owns its data, and can be copied and compared. |
+| `plan(descriptions, cost, describe, search_limit = 500)` | Finds the cheapest grouping of neighbors, and keeps the pieces in order. A description owns its data, can be copied, and could be a Map's key (see Descriptions, below). |
+| `plan_inexact(descriptions, cost, describe, search_limit = 500)` | Plans in the same way, for any description that owns its data, and can be copied and compared. Its plans never say that they're exact. |
 | `plan_in_any_order(sizes)` | Finds the cheapest plan much more quickly, when a step costs the sum of two sizes. Calling it is your permission to reorder, so your function has to be commutative too. A negative size fails. |
 | `plan.run(pieces, combine)` | Returns the answer, or none if there are no pieces. It fails if `combine` does, or if the plan was made for another number of pieces. |
 | `plan.cost`, `plan.grouping()` | The predicted total, as an i128, and the grouping as text. |
@@ -32,13 +33,24 @@ demo/main.stet multiplies matrices and merges sorted lists. Build it with `stet 
 | `plan.steps` | The execution order, if you'd rather run it yourself. With piece i in slot i, each step is `slots[left] = combine(slots[left], slots[right])`, and the answer ends up in slot 0. |
 | `plan.most_held()` | The most results that exist at once, counting the one being made. It's at most 1 + log2 of the number of pieces. |
 
+## Descriptions
+The search takes equal descriptions to be the same, so `plan` refuses any in which `==` can miss a
+difference, such as the order of a Set or the sign of a float's zero. Your program doesn't build
+("`foldplan.plan` needs a key") if a description is or holds, at any depth:
+- a Set, a Map or a float
+- a type with its own test of equality, as a Deque and a Url have
+- a stored function, since its arguments can be any of those.
+
+There are two ways on:
+- **Call `plan_inexact`.** It makes the same search, just as quickly, and marks the plan as a
+  shortcut.
+- **Use another description,** such as a sorted List for a Set or an Int for an estimate. That can
+  get an exact plan.
+
 ## Writing the predictions
-- **They're also asked about groupings that aren't chosen,** whose costs can be far larger. If one
-  overflows there, planning panics, as the usual cost for matrices can once their sides reach about
-  two million. So cap such a cost, as in `x.checked_mul(y) else Int.max_value()`.
-- **They mustn't read what `==` ignores,** such as the order of a Set or a Map, or the sign of a
-  float's zero. Otherwise a plan may say that it's exact when a cheaper one exists. If an order
-  matters, keep it in a List.
+They're also asked about groupings that aren't chosen, whose costs can be far larger. If one
+overflows there, planning panics, as the usual cost for matrices can once their sides reach about
+two million. So cap such a cost, as in `x.checked_mul(y) else Int.max_value()`.
 
 ## Shortcuts
 `plan` takes a shortcut in two cases, and `is_exact()` is then false. A shortcut never costs more
@@ -48,6 +60,9 @@ than folding from the left, and for a chain of matrices it costs at most twice t
   `plan_in_any_order` about 0.1 s.
 - **A run of pieces gets different descriptions in different groupings,** as can happen with
   estimates that are rounded.
+
+Every plan from `plan_inexact` is a shortcut. Where neither case applies, its `method` is
+`:shortcut_for_unreliable_equality`: the full search was made, but `==` can't be relied on.
 
 ## What's proved
 Of every plan from `plan`:
@@ -79,8 +94,7 @@ above rest on them:
   overflow. So a run whose function writes files, or can fail, isn't covered.
 - Associative means exactly so. Float arithmetic isn't, so a plan may round differently from the
   fold from the left.
-- They're checked with Int pieces and descriptions. For other descriptions, "exact" holds only if
-  your predictions read nothing that `==` ignores.
+- They're checked with Int pieces and descriptions.
 
 ## What's only tested
 - That no other order of a plan's steps holds fewer results, against trying every order on plans of

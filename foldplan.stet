@@ -24,6 +24,7 @@ pub table Method                    | is_exact: Bool {
   smallest_first                    | true
   shortcut_for_many_pieces          | false
   shortcut_for_varying_descriptions | false
+  shortcut_for_unreliable_equality  | false
 }
 
 pub type Plan {
@@ -57,12 +58,14 @@ NegativeSize is Shown {
 // description for each piece. Given the descriptions of two neighbors, `cost` predicts what
 // combining them costs, and `describe` predicts the description of the result.
 //
-// Both are also asked about groupings that aren't chosen, so cap a cost that could overflow. They
-// mustn't read what `==` ignores, such as a Set's order, or the plan may wrongly say it's exact.
+// Both are also asked about groupings that aren't chosen, so cap a cost that could overflow.
+//
+// A description has to be a Key, since the search takes equal descriptions to be the same. For one
+// that holds a Set, a Map, a float or a type with its own `equals`, call `plan_inexact`.
 //
 // The search takes cubic time and quadratic memory, so a list of more than `search_limit` pieces
 // gets a shortcut. So does one in which a run's description depends on how the run is grouped.
-pub fn plan<D: Owned + Copy + Equal>(
+pub fn plan<D: Owned + Copy + Key>(
   descriptions: [D],
   cost: pure fn(D, D) -> Int,
   describe: pure fn(D, D) -> D,
@@ -84,14 +87,55 @@ pub fn plan<D: Owned + Copy + Equal>(
   // Planning never makes the work dearer, even by a shortcut.
   claim result.cost <= laws.unplanned_cost(descriptions, cost, describe)
 
+  plan_in_order(descriptions, cost, describe, search_limit, if_agreed: :full_search)
+}
+
+// Plans as `plan` does, but also takes descriptions in which `==` can miss a difference, such as
+// the order of a Set. A prediction might read that, so the plan never says that it's exact.
+pub fn plan_inexact<D: Owned + Copy + Equal>(
+  descriptions: [D],
+  cost: pure fn(D, D) -> Int,
+  describe: pure fn(D, D) -> D,
+  search_limit: Size = default_search_limit,
+) -> Plan {
+  claim result.piece_count == descriptions.size and result.method != :smallest_first
+  claim steps.is_in_order(result.steps, descriptions.size)
+  claim result.cost == costs.predicted_cost(result.steps, descriptions, cost, describe)
+  claim descriptions.is_empty()
+    or laws.is_cost_of_a_grouping(result.cost, descriptions, cost, describe)
+
+  claim not result.is_exact()
+  claim (result.method == :shortcut_for_many_pieces) == (descriptions.size > search_limit)
+  claim result.cost <= laws.unplanned_cost(descriptions, cost, describe)
+
+  plan_in_order(
+    descriptions,
+    cost,
+    describe,
+    search_limit,
+    if_agreed: :shortcut_for_unreliable_equality,
+  )
+}
+
+// `if_agreed` is the plan's method if the full search is made, and `==` finds that each run has the
+// same description in every grouping.
+fn plan_in_order<D: Owned + Copy + Equal>(
+  descriptions: [D],
+  cost: pure fn(D, D) -> Int,
+  describe: pure fn(D, D) -> D,
+  search_limit: Size,
+  if_agreed: Method,
+) -> Plan {
+  require if_agreed != :smallest_first
+
   if descriptions.size > search_limit {
     guess = shortcuts.best_guess(descriptions, cost, describe)
     return plan_of(guess.steps, guess.cost, :shortcut_for_many_pieces, descriptions, cost, describe)
   }
 
   found = search.cheapest(descriptions, cost, describe)
-  if found.is_exact {
-    return plan_of(found.steps, found.cost, :full_search, descriptions, cost, describe)
+  if found.is_consistent {
+    return plan_of(found.steps, found.cost, if_agreed, descriptions, cost, describe)
   }
 
   guess = shortcuts.best_guess(descriptions, cost, describe)

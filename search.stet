@@ -12,20 +12,20 @@ part proofs/search
 // the left. `is_consistent` says that every grouping of the run gives the same description.
 type Best<D: Owned> { cost: i128, description: D, split: Size, is_consistent: Bool }
 
-// `is_exact` is false if the descriptions depend on the grouping. A dearer way to combine a run
-// might then have made a later step cheaper, and the search doesn't try those.
-pub data Found { steps: List<Step>, cost: i128, is_exact: Bool }
+// `is_consistent` is false if `==` shows that the descriptions depend on the grouping. A dearer way
+// to combine a run might then have made a later step cheaper, and the search doesn't try those.
+pub data Found { steps: List<Step>, cost: i128, is_consistent: Bool }
 
 pub fn cheapest<D: Owned + Copy + Equal>(
   descriptions: [D],
   cost: pure fn(D, D) -> Int,
   describe: pure fn(D, D) -> D,
 ) -> Found {
-  claim if result.is_exact { none_is_cheaper(result.cost, descriptions, cost, describe) }
-  claim result.is_exact == descriptions_agree(descriptions, describe)
+  claim if result.is_consistent { none_is_cheaper(result.cost, descriptions, cost, describe) }
+  claim result.is_consistent == descriptions_agree(descriptions, describe)
 
   count = descriptions.size
-  if count == 0 { return Found { steps: [], cost: 0, is_exact: true } }
+  if count == 0 { return Found { steps: [], cost: 0, is_consistent: true } }
 
   // rows[width][start] is for the pieces start..=start + width.
   var rows = List<List<Best<D>>>()
@@ -60,10 +60,10 @@ pub fn cheapest<D: Owned + Copy + Equal>(
   }
 
   // No step reads the description of the whole, so only the shorter runs have to be consistent.
-  is_exact = count == 1 or rows[count - 2].all(best => best.is_consistent)
-  proof if is_exact { whole_is_cheapest(rows, descriptions, cost, describe) }
-  proof if is_exact { consistent_runs_agree(rows, descriptions, cost, describe) }
-  Found { steps: chosen_steps(rows), cost: rows[count - 1][0].cost, is_exact }
+  is_consistent = count == 1 or rows[count - 2].all(best => best.is_consistent)
+  proof if is_consistent { whole_is_cheapest(rows, descriptions, cost, describe) }
+  proof if is_consistent { consistent_runs_agree(rows, descriptions, cost, describe) }
+  Found { steps: chosen_steps(rows), cost: rows[count - 1][0].cost, is_consistent }
 }
 
 // Tries each last step for the run at `start` that is one piece longer than those in the last row.

@@ -1,6 +1,6 @@
 #!/bin/sh
-# Checks which descriptions a caller's program can give to `plan`. It can only promise that a plan
-# is exact if `==` sees all that a prediction can read.
+# Checks which descriptions a caller's program can give to each call. `plan` can only promise that a
+# plan is exact if `==` sees all that a prediction can read. `plan_inexact` takes the rest too.
 set -eu
 
 mkdir -p tmp
@@ -47,7 +47,7 @@ expect_refused() {
   if builds "$1" "$2"; then
     echo "$1 accepts $2"
     status=1
-  elif ! grep -q 'error: .*Key' "$folder/output"; then
+  elif ! grep -q 'error: unmet-trait: .* needs a key' "$folder/output"; then
     report "$1 refuses $2 for another reason"
   fi
 }
@@ -61,11 +61,13 @@ holders_of() {
 set -f
 for type in $(holders_of Int) $(holders_of Text) Bool Char i128 Cents Duration; do
   expect_accepted plan "$type"
+  expect_accepted plan_inexact "$type"
 done
 
 for type in $(holders_of 'Set<Int>') $(holders_of 'Map<Text,Int>') $(holders_of F64) \
   $(holders_of Bag) F32 Share 'Deque<Int>' Url 'Holder<fn(Int)->Int>'; do
   expect_refused plan "$type"
+  expect_accepted plan_inexact "$type"
 done
 
 exit $status
