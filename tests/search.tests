@@ -82,21 +82,21 @@ fn longer_first(a: List<Int>, b: List<Int>) -> List<Int> {
   if a.size >= b.size { a + b } else { b + a }
 }
 
+fn first_item_distance(a: List<Int>, b: List<Int>) -> Int { (a[0] - b[0]).abs() }
+
 // Sets would hide the difference from `==`.
 test "lists whose order depends on the grouping make a shortcut" {
   lists = [0, 3, 1, 2].map(key => List.filled(1, key))
-  best = plan(lists, (a, b) => (a[0] - b[0]).abs(), longer_first)
+  best = each(
+    plan(lists, first_item_distance, longer_first),
+    plan_inexact(lists, first_item_distance, longer_first),
+  )
   expect "{best}" == "(0 (1 (2 3))) costs 4 (shortcut)"
+  expect best.method == :shortcut_for_varying_descriptions
 }
 
-fn smaller_into_larger(a: Set<Int>, b: Set<Int>) -> Set<Int> {
-  if a.size >= b.size { a.union(b) } else { b.union(a) }
-}
-
-fn first_key_distance(a: Set<Int>, b: Set<Int>) -> Int { (a.keys()[0] - b.keys()[0]).abs() }
-
-test "a plan isn't called exact when the order of a Set makes another grouping cheaper" {
-  sets = [0, 3, 1, 2].map(key => Set.of([key]))
-  best = plan_inexact(sets, first_key_distance, smaller_into_larger)
-  expect_honest(best, all_groupings(sets, first_key_distance, smaller_into_larger))
+test "sorted lists get an exact plan" {
+  lists = [0, 3, 1, 2].map(key => List.filled(1, key))
+  best = plan(lists, (a, b) => a.size + b.size, (a, b) => (a + b).sorted())
+  expect "{best}" == "((0 1) (2 3)) costs 8 (exact)"
 }
