@@ -74,3 +74,10 @@ test "where `plan` would do, the steps, the cost and any reason are its own" (si
   expect inexact.method
     == if usual.is_exact() { :shortcut_for_unreliable_equality } else { usual.method }
 }
+
+test "the fold from the left is used if the order of a Set misleads the search" {
+  // The search finds (((0 (1 2)) 3) 4), which costs 10.
+  best = plan_inexact(sets_of([1, 4, 5, 0, 2]), first_key_distance, smaller_into_larger)
+  expect "{best}" == "((((0 1) 2) 3) 4) costs 9 (shortcut)"
+  expect best.method == :shortcut_for_unreliable_equality
+}
