@@ -115,6 +115,13 @@ pub spec fn is_cost_of_a_grouping<D: Copy>(
   }
 }
 
+// `==` misses no difference between two values of this type. That's so of any Key.
+pub spec fn equality_is_reliable<D: Equal>() -> Bool {
+  every a: D {
+    every b: D { (a == b) == identical(a, b) }
+  }
+}
+
 // A run of neighbors gets the same description however it's grouped. The whole list needn't, since
 // no step reads its description.
 pub spec fn descriptions_agree<D: Copy + Equal>(

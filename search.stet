@@ -1,8 +1,8 @@
 // Finds the cheapest grouping of neighbors by dynamic programming, in cubic time.
 
 import ./laws {
-  Grouping, cost_of, description_of, descriptions_agree, from_the_left, none_is_cheaper,
-  piece_count,
+  Grouping, cost_of, description_of, descriptions_agree, equality_is_reliable, from_the_left,
+  none_is_cheaper, piece_count,
 }
 import ./steps { Step }
 
@@ -16,13 +16,21 @@ type Best<D: Owned> { cost: i128, description: D, split: Size, is_consistent: Bo
 // to combine a run might then have made a later step cheaper, and the search doesn't try those.
 pub data Found { steps: List<Step>, cost: i128, is_consistent: Bool }
 
+// If `==` can miss a difference, the steps are still a grouping, but any other might be cheaper.
 pub fn cheapest<D: Owned + Copy + Equal>(
   descriptions: [D],
   cost: pure fn(D, D) -> Int,
   describe: pure fn(D, D) -> D,
 ) -> Found {
-  claim if result.is_consistent { none_is_cheaper(result.cost, descriptions, cost, describe) }
-  claim result.is_consistent == descriptions_agree(descriptions, describe)
+  spec is_reliable = equality_is_reliable<D>()
+
+  claim if is_reliable and result.is_consistent {
+    none_is_cheaper(result.cost, descriptions, cost, describe)
+  }
+
+  claim if is_reliable {
+    result.is_consistent == descriptions_agree(descriptions, describe)
+  }
 
   count = descriptions.size
   if count == 0 { return Found { steps: [], cost: 0, is_consistent: true } }
@@ -37,11 +45,13 @@ pub fn cheapest<D: Owned + Copy + Equal>(
   }))
 
   for width in 1..count {
-    invariant rows.size == width and is_table(rows, descriptions, cost, describe)
+    invariant if is_reliable {
+      rows.size == width and is_table(rows, descriptions, cost, describe)
+    }
 
     // A run is only marked as inconsistent if some descriptions really disagree.
-    invariant every done in 0..width {
-      has_no_false_alarm(rows[done], done, descriptions, describe)
+    invariant if is_reliable {
+      every done in 0..width { has_no_false_alarm(rows[done], done, descriptions, describe) }
     }
 
     var row = List<Best<D>>()
@@ -49,20 +59,28 @@ pub fn cheapest<D: Owned + Copy + Equal>(
       invariant row.size == start
 
       // This is the heart of the proof: no split of a run beats the one that's kept for it.
-      invariant every done in 0..start { beats_all(row[done], rows, width, done, cost, describe) }
+      invariant if is_reliable {
+        every done in 0..start { beats_all(row[done], rows, width, done, cost, describe) }
+      }
 
-      proof agreement_reaches_splits(start, rows, descriptions, cost, describe)
+      proof if is_reliable {
+        agreement_reaches_splits(start, rows, descriptions, cost, describe)
+      }
+
       row.push(best_of_run(rows, start, cost, describe))
     }
 
-    proof table_grows(rows, row, descriptions, cost, describe)
+    proof if is_reliable { table_grows(rows, row, descriptions, cost, describe) }
     rows.push(row)
   }
 
   // No step reads the description of the whole, so only the shorter runs have to be consistent.
   is_consistent = count == 1 or rows[count - 2].all(best => best.is_consistent)
-  proof if is_consistent { whole_is_cheapest(rows, descriptions, cost, describe) }
-  proof if is_consistent { consistent_runs_agree(rows, descriptions, cost, describe) }
+  proof if is_reliable and is_consistent {
+    whole_is_cheapest(rows, descriptions, cost, describe)
+    consistent_runs_agree(rows, descriptions, cost, describe)
+  }
+
   Found { steps: chosen_steps(rows), cost: rows[count - 1][0].cost, is_consistent }
 }
 
@@ -73,14 +91,20 @@ fn best_of_run<D: Owned + Copy + Equal>(
   cost: pure fn(D, D) -> Int,
   describe: pure fn(D, D) -> D,
 ) -> Best<D> {
-  claim beats_all(result, rows, rows.size, start, cost, describe)
-  claim result.is_consistent or not splits_agree(rows, rows.size, start, describe)
+  spec is_reliable = equality_is_reliable<D>()
+
+  claim if is_reliable { beats_all(result, rows, rows.size, start, cost, describe) }
+  claim if is_reliable {
+    result.is_consistent or not splits_agree(rows, rows.size, start, describe)
+  }
 
   var best = joined(rows, start, 0, cost, describe)
   var is_consistent = best.is_consistent
   for split in 1..rows.size {
-    invariant every tried in 0..split {
-      beats(Best { ..best, is_consistent }, rows, rows.size, start, tried, cost, describe)
+    invariant if is_reliable {
+      every tried in 0..split {
+        beats(Best { ..best, is_consistent }, rows, rows.size, start, tried, cost, describe)
+      }
     }
 
     other = joined(rows, start, split, cost, describe)

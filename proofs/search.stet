@@ -58,6 +58,7 @@ proof fn table_grows<D: Owned + Copy + Equal>(
   cost: fn(D, D) -> Int,
   describe: fn(D, D) -> D,
 ) {
+  require equality_is_reliable<D>()
   require is_table(rows, descriptions, cost, describe), row.size == descriptions.size - rows.size
   require every start, best in row { beats_all(best, rows, rows.size, start, cost, describe) }
   claim is_table(rows + [row], descriptions, cost, describe)
@@ -71,6 +72,7 @@ proof fn run_is_cheapest<D: Owned + Copy + Equal>(
   cost: fn(D, D) -> Int,
   describe: fn(D, D) -> D,
 ) {
+  require equality_is_reliable<D>()
   require is_table(rows, descriptions, cost, describe), piece_count(grouping) <= rows.size
   require 0 <= start, start + piece_count(grouping) <= descriptions.size
 
@@ -93,6 +95,7 @@ proof fn whole_is_cheapest<D: Owned + Copy + Equal>(
   cost: fn(D, D) -> Int,
   describe: fn(D, D) -> D,
 ) {
+  require equality_is_reliable<D>()
   require is_table(rows, descriptions, cost, describe), rows.size == descriptions.size
   require rows.size == 1 or every best in rows[rows.size - 2] { best.is_consistent }
   claim none_is_cheaper(rows[rows.size - 1][0].cost, descriptions, cost, describe)
@@ -115,6 +118,7 @@ proof fn beats_grouping<D: Owned + Copy + Equal>(
   cost: fn(D, D) -> Int,
   describe: fn(D, D) -> D,
 ) {
+  require equality_is_reliable<D>()
   require is_table(rows, descriptions, cost, describe), rows.size == descriptions.size
   require rows.size == 1 or every best in rows[rows.size - 2] { best.is_consistent }
   require piece_count(grouping) == descriptions.size
@@ -175,6 +179,7 @@ proof fn agreement_reaches_splits<D: Owned + Copy + Equal>(
   cost: fn(D, D) -> Int,
   describe: fn(D, D) -> D,
 ) {
+  require equality_is_reliable<D>()
   require is_table(rows, descriptions, cost, describe), 0 <= start < descriptions.size - rows.size
   require every width, row in rows { has_no_false_alarm(row, width, descriptions, describe) }
   claim if descriptions_agree(descriptions, describe) and rows.size < descriptions.size - 1 {
@@ -200,6 +205,7 @@ proof fn consistent_runs_agree<D: Owned + Copy + Equal>(
   cost: fn(D, D) -> Int,
   describe: fn(D, D) -> D,
 ) {
+  require equality_is_reliable<D>()
   require is_table(rows, descriptions, cost, describe), rows.size == descriptions.size
   require rows.size == 1 or every best in rows[rows.size - 2] { best.is_consistent }
   claim descriptions_agree(descriptions, describe)
@@ -230,6 +236,7 @@ proof fn shorter_run_is_consistent<D: Owned + Copy + Equal>(
   cost: fn(D, D) -> Int,
   describe: fn(D, D) -> D,
 ) {
+  require equality_is_reliable<D>()
   require is_table(rows, descriptions, cost, describe), rows.size == descriptions.size
   require 0 <= width < rows.size - 1, 0 <= start < rows.size - width
   require every best in rows[rows.size - 2] { best.is_consistent }

@@ -1,5 +1,5 @@
 import foldplan { default_search_limit, plan, plan_inexact }
-import ./models { add, all_groupings, erratic, expect_honest, lossy }
+import ./models { FewSizes, add, all_groupings, erratic, expect_honest, lossy }
 
 fn sets_of(keys: [Int]) -> List<Set<Int>> { keys.map(key => Set.of([key])) }
 
@@ -80,4 +80,24 @@ test "the fold from the left is used if the order of a Set misleads the search" 
   best = plan_inexact(sets_of([1, 4, 5, 0, 2]), first_key_distance, smaller_into_larger)
   expect "{best}" == "((((0 1) 2) 3) 4) costs 9 (shortcut)"
   expect best.method == :shortcut_for_unreliable_equality
+}
+
+fn erratic_by_order(a: Set<Int>, b: Set<Int>) -> Int { erratic(a.keys()[0], b.keys()[0]) }
+
+test "a plan for Sets is a grouping, at its cost, and no dearer than the fold" (keys: FewSizes) {
+  sets = sets_of(keys.map(Int))
+  best = plan_inexact(sets, erratic_by_order, smaller_into_larger, search_limit: each(0, 8))
+  expect not best.is_exact()
+  expect_honest(best, all_groupings(sets, erratic_by_order, smaller_into_larger))
+
+  names = List.filled_by(sets.size, piece => "{piece}")
+  expect best.run(names, (a, b) => "({a} {b})") == best.grouping()
+
+  var folded = sets[0], spent = 0
+  for set in sets[1..] {
+    spent += erratic_by_order(folded, set)
+    folded = smaller_into_larger(folded, set)
+  }
+
+  expect best.cost <= spent
 }
