@@ -108,13 +108,14 @@ pub fn plan_inexact<D: Owned + Copy + Equal>(
   claim (result.method == :shortcut_for_many_pieces) == (descriptions.size > search_limit)
   claim result.cost <= laws.unplanned_cost(descriptions, cost, describe)
 
-  plan_in_order(
-    descriptions,
-    cost,
-    describe,
-    search_limit,
-    if_agreed: :shortcut_for_unreliable_equality,
-  )
+  method = Method.shortcut_for_unreliable_equality
+  best = plan_in_order(descriptions, cost, describe, search_limit, if_agreed: method)
+  if best.method != method { return best }
+
+  // A difference that `==` missed can mislead the search into doing worse than no plan at all.
+  fold = shortcuts.left_fold(descriptions, cost, describe)
+  if best.cost <= fold.cost { return best }
+  plan_of(fold.steps, fold.cost, method, descriptions, cost, describe)
 }
 
 // `if_agreed` is the plan's method if the full search is made, and `==` finds that each run has the

@@ -28,6 +28,23 @@ pub fn best_guess<D: Owned + Copy>(
   Guess { steps: guesses.swap_remove(best), cost: totals[best] }
 }
 
+// The grouping that a caller would use with no plan at all.
+pub fn left_fold<D: Owned + Copy>(
+  descriptions: [D],
+  cost: pure fn(D, D) -> Int,
+  describe: pure fn(D, D) -> D,
+) -> Guess {
+  claim result.cost == unplanned_cost(descriptions, cost, describe)
+
+  steps = fold_outward(0, descriptions.size)
+  total = total_cost(steps, descriptions, cost, describe)
+  proof if not descriptions.is_empty() {
+    left_fold_is_unplanned(steps, descriptions, cost, describe)
+  }
+
+  Guess { steps, cost: total }
+}
+
 // Folds the pieces before the cut from the right and the rest from the left, and joins the two.
 fn fold_outward(cut: Size, count: Size) -> List<Step> {
   claim if cut == 0 < count { result.size == count - 1 and is_left_fold(result) }
