@@ -35,6 +35,12 @@ fn random_chain(count: Size) -> List<Shape> {
   List.filled_by(count, at => Shape { rows: sides[at], columns: sides[at + 1] })
 }
 
+fn estimated_bytes(a: F64, b: F64) -> Int { (a + b).to_int() else panic("the files are small") }
+
+fn plan_estimates(count: Size) -> Plan {
+  foldplan.plan_inexact(random_sizes(count).map(F64), estimated_bytes, (a, b) => a + b)
+}
+
 // The positions first..end, as a piece that shows whether it's joined to its neighbor.
 data Span { first: Int, end: Int }
 data NotNeighbors {}
@@ -74,6 +80,9 @@ fn main() {
       () => foldplan.plan(long_chain, multiplications, product_shape),
     )
   )
+
+  check_order(timed("500 estimates", false, () => plan_estimates(foldplan.default_search_limit)))
+  check_order(timed("a million estimates", false, () => plan_estimates(1_000_000)))
 
   sizes = random_sizes(1_000_000)
   in_order = timed(

@@ -82,6 +82,11 @@ test "the fold from the left is used if the order of a Set misleads the search" 
   expect best.method == :shortcut_for_unreliable_equality
 }
 
+test "what the search found is kept if that fold costs the same" {
+  best = plan_inexact(sets_of([5, 2, 1, 8]), first_key_distance, smaller_into_larger)
+  expect "{best}" == "((0 (1 2)) 3) costs 10 (shortcut)"
+}
+
 fn erratic_by_order(a: Set<Int>, b: Set<Int>) -> Int { erratic(a.keys()[0], b.keys()[0]) }
 
 test "a plan for Sets is a grouping, at its cost, and no dearer than the fold" (keys: FewSizes) {
