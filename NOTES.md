@@ -1,19 +1,7 @@
 # Notes
 
 ## Open questions about the spec
-- **Should a cost be wider than an Int?** The caller's prediction can overflow on a grouping that
-  would never be chosen. Six matrices with sides 1, 3,000,000, 1, 3,000,000 and so on panic that
-  way, though the best plan costs only 9,000,002. The caller has to cap the cost. An i128 would
-  avoid that, but would change `plan`'s signature, and its totals could then overflow.
-- **Is the quicker method a shortcut?** Combining the two smallest pieces first gives a cheapest
-  plan, so it's reported as exact. A plan's `method` still names it. Only a method that can miss
-  the cheapest grouping is called a shortcut.
-- **May a description depend on the grouping?** The spec says that any grouping gives the same
-  answer, so the search keeps one description for each run of neighbors. If the caller's
-  predictions disagree about a run, as rounded estimates can, the plan is marked as a shortcut.
-- **What is "few" intermediate results?** It's taken as their number, and not their size. So
-  another order of the same steps may need less memory. For matrices with sides 100, 100, 1000, 1,
-  10, 100, 100, 100 and 1, the plan's results take 300 cells at once, where 201 would do.
+None.
 
 ## Rules that must always hold
 1. With an associative function, running a plan gives what folding from the left gives. For a plan
@@ -30,6 +18,9 @@
 7. No plan from `plan` or `plan_inexact` is predicted to cost more than folding from the left.
 
 ## Other rules
+- Combining the two smallest first is exact, and isn't a shortcut. A plan's `method` still names it.
+- "Few" intermediate results means their number, and not their size. So another order of the same
+  steps may need less memory.
 - Of groupings that cost the same, the full search prefers the one that leans left, so it keeps the
   fold from the left if nothing beats it.
 - A predicted cost may be zero or negative. Only `plan_in_any_order` refuses a negative size, since
