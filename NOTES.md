@@ -29,7 +29,5 @@ None.
   pure and to accept any two neighboring runs. They're never asked about any other pair.
 - `plan_inexact` compares descriptions with `==`, so one that holds a NaN counts as varying.
 - When descriptions vary, the plan is the cheaper of what the search and the shortcut found.
-- If the full search of `plan_inexact` finds a grouping that costs more than folding from the left,
-  and no descriptions were seen to vary, the plan is that fold.
 - A run with the wrong number of pieces fails before it combines any. A run that fails drops its
   pieces and the results so far.

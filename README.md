@@ -62,17 +62,24 @@ than folding from the left, and for a chain of matrices it costs at most twice t
   estimates that are rounded.
 
 Every plan from `plan_inexact` is a shortcut. Where neither case applies, its `method` is
-`:shortcut_for_unreliable_equality`: the full search was made, but `==` can't be relied on.
+`:shortcut_for_unreliable_equality`: the full search was made, but `==` can't be relied on. If
+what the search found costs more than folding from the left, the plan is that fold.
 
 ## What's proved
-Of every plan from `plan`:
-- With an associative function, running it gives the same result as folding from the left.
+Of every plan from `plan` or `plan_inexact`:
+- It keeps your pieces in order. With an associative function, running it gives the same result as
+  folding from the left.
 - Its cost is what your predictions add up to over its steps, and is the cost of a real grouping.
+- Shortcut or not, it's never predicted to cost more than folding from the left.
+
+Of every plan from `plan`:
 - If it says that it's exact, no grouping of neighbors is predicted to cost less.
 - It says that it's exact just when the list is within `search_limit`, and each run of neighbors
   short of the whole gets the same description in every grouping. Otherwise `method` says which of
   the two reasons made it a shortcut.
-- Shortcut or not, it's never predicted to cost more than folding from the left.
+
+A plan from `plan_inexact` never says that it's exact, and gives many pieces as its reason just when
+the list is over `search_limit`.
 
 Of every plan from `plan_in_any_order`, which fails just when a size is negative:
 - With an associative and commutative function, running it gives the same result as folding from
@@ -85,7 +92,7 @@ A run with the wrong number of pieces fails with `WrongPieceCount`.
 The code that lists a plan's steps and orders them isn't proved. So before a plan is returned, its
 steps are checked, and planning panics if they fail. The checks are proved right, and the proofs
 above rest on them:
-- The steps use each piece once, and those from `plan` join only neighbors.
+- The steps use each piece once, and those from `plan` and `plan_inexact` join only neighbors.
 - They add up to the cost that the search, the shortcut or the quick method found.
 
 ### Where the proofs stop
@@ -94,9 +101,13 @@ above rest on them:
   overflow. So a run whose function writes files, or can fail, isn't covered.
 - Associative means exactly so. Float arithmetic isn't, so a plan may round differently from the
   fold from the left.
-- They're checked with Int pieces and descriptions.
+- They're checked with Int pieces. The descriptions are Ints, Lists of Ints for `plan`, and for
+  `plan_inexact` a record that holds a Set, a Map, a float and a type with its own test of equality.
 
 ## What's only tested
+- Which descriptions each call accepts, by building a caller for each of about 80 types.
+- That `plan_inexact` gives the steps and cost that `plan` does where both apply, and which of the
+  other two reasons it gives.
 - That no other order of a plan's steps holds fewer results, against trying every order on plans of
   up to 16 pieces, and the limit on `most_held()`.
 - That a run makes exactly the plan's steps, so that it spends the plan's cost, holds what
