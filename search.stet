@@ -56,8 +56,6 @@ pub fn cheapest<D: Owned + Copy + Equal>(
 
     var row = List<Best<D>>()
     for start in 0..count - width {
-      invariant row.size == start
-
       // This is the heart of the proof: no split of a run beats the one that's kept for it.
       invariant if is_reliable {
         every done in 0..start { beats_all(row[done], rows, width, done, cost, describe) }
