@@ -5,17 +5,24 @@ None.
 
 ## Rules that must always hold
 1. With an associative function, running a plan gives what folding from the left gives. For a plan
-   in any order, the function has to be commutative too.
+   in any order, the function has to be commutative too. For a wide plan, whose steps take many
+   pieces, that's said of the operation that my function folds its list with.
 2. My pieces are never reordered unless I allowed it, and none is dropped or used twice.
 3. No grouping costs less than a plan that says it's exact, whatever I use as a description and
-   whatever my predictions read of it.
+   whatever my predictions read of it. For a wide plan, that's any plan that its call allows, and of
+   those that cost the same, none has fewer steps.
 4. A plan that was made by a shortcut says so, and a shortcut is only taken when the list is over
    the limit, when its descriptions depend on the grouping, or when the full search was made but
    their equality can't be relied on. That last reason is given just by `plan_inexact`, whenever
-   neither of the others applies, so its plans never say that they're exact.
-5. A plan's cost is what my predictions add up to over its steps.
+   neither of the others applies, so its plans never say that they're exact. `plan_wide`
+   takes one just when there are more pieces than both the limit and the width.
+5. A plan's cost is what my predictions add up to over its steps. A wide step costs the total size
+   of its inputs, even if that's too large for an Int.
 6. No other order of a plan's steps holds fewer intermediate results at once.
 7. No plan from `plan` or `plan_inexact` is predicted to cost more than folding from the left.
+8. A wide plan never gives my function more inputs than the width, or fewer than two.
+9. A shortcut from `plan_wide` never costs more than working in passes, or than what `plan` gives
+   for the same sizes and limit with the sum as both predictions.
 
 ## Other rules
 - Combining the two smallest first is exact, and isn't a shortcut. A plan's `method` still names it.
@@ -23,8 +30,10 @@ None.
   steps may need less memory.
 - Of groupings that cost the same, the full search prefers the one that leans left, so it keeps the
   fold from the left if nothing beats it.
-- A predicted cost may be zero or negative. Only `plan_in_any_order` refuses a negative size, since
-  its method would no longer be the cheapest.
+- A predicted cost may be zero or negative. The calls that take sizes refuse a negative one, since
+  their methods would no longer be the cheapest. A width below two is refused before that.
+- Wide plans add no `Method`, since a caller's `match` would stop building. An exact one in order
+  says `:full_search`, even if all its pieces fit in one step and there was nothing to search.
 - The predictions are called many times, also for groupings that aren't chosen, so they have to be
   pure and to accept any two neighboring runs. They're never asked about any other pair.
 - `plan_inexact` compares descriptions with `==`, so one that holds a NaN counts as varying.
