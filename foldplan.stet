@@ -10,6 +10,7 @@ import ./search
 import ./shortcuts
 import ./smallest_first
 import ./steps
+import ./wide_steps
 
 // A full search of 500 pieces calls each prediction about 21 million times.
 pub const default_search_limit = 500
@@ -18,7 +19,7 @@ pub const default_search_limit = 500
 // starts out holding piece i, and the answer ends up in slot 0.
 pub type Step = steps.Step
 
-// How a plan was made. Only :smallest_first, from `plan_in_any_order`, may reorder the pieces.
+// How a plan was made. Only :smallest_first, from the calls for any order, may reorder the pieces.
 pub table Method                    | is_exact: Bool {
   full_search                       | true
   smallest_first                    | true
@@ -236,7 +237,77 @@ pub fn Plan.most_held(self) -> Int { schedule.most_held(@steps, @piece_count) }
 pub fn Plan.grouping(self) -> Text { steps.grouping_text(@steps, @piece_count) }
 
 Plan is Shown {
-  fn text(self) -> Text {
-    "{@grouping()} costs {@cost} ({if @is_exact() { "exact" } else { "shortcut" }})"
-  }
+  fn text(self) -> Text { summary(@grouping(), @cost, @method) }
+}
+
+fn summary(grouping: Str, cost: i128, method: Method) -> Text {
+  "{grouping} costs {cost} ({if method.is_exact { "exact" } else { "shortcut" }})"
+}
+
+// A step combines the values in the slots `inputs`, which are listed lowest first, and puts the
+// result in the lowest. Its `cost` is their total size, which is also the size of the result.
+pub type WideStep = wide_steps.WideStep
+
+// A plan in which each step combines from two to `width` pieces or earlier results.
+pub type WidePlan {
+  pub readonly piece_count: Size,
+  pub readonly width: Int,
+  pub readonly steps: List<WideStep>,
+  // The sum of the steps' costs.
+  pub readonly cost: i128,
+  pub readonly method: Method,
+}
+
+// The width was below two, so no step could combine anything.
+pub data WidthTooSmall { width: Int }
+
+WidthTooSmall is Shown {
+  fn text(self) -> Text { "the width is {@width}, but has to be at least 2" }
+}
+
+// Finds the cheapest plan whose steps have at most `width` inputs, in O(n log n) time. A step costs
+// the total size of its inputs, and its result has that size. Calling this gives permission to
+// reorder the pieces, so run the plan only with an operation that's commutative and associative.
+pub fn plan_wide_in_any_order(sizes: [Int], width: Int) -> WidePlan
+    fails WidthTooSmall | NegativeSize {
+  check_width_and_sizes(width, sizes)
+
+  found = smallest_first.cheapest_wide(sizes, width)
+  wide_plan_of(found.steps, found.cost, :smallest_first, sizes, width)
+}
+
+fn check_width_and_sizes(width: Int, sizes: [Int]) fails WidthTooSmall | NegativeSize {
+  if width < 2 { fail WidthTooSmall { width } }
+  if sizes.find_where(size => size < 0) is some(position) { fail NegativeSize { position } }
+}
+
+// Checks that the steps that a method proposes are allowed, and cost what the method said.
+fn wide_plan_of(
+  take proposed: List<wide_steps.Inputs>,
+  proposed_cost: i128,
+  method: Method,
+  sizes: [Int],
+  width: Int,
+) -> WidePlan {
+  piece_count = sizes.size
+  ordered = wide_steps.priced(proposed, sizes)
+  if not wide_steps.fit_width(ordered, width) { panic("a step is too wide or out of order") }
+
+  pairs = wide_steps.split_into_pairs(ordered)
+  if not steps.uses_each_once(pairs, piece_count) { panic("the steps drop or repeat a piece") }
+
+  total = wide_steps.total_cost(ordered)
+  if total != proposed_cost { panic("the steps don't cost what the method found") }
+
+  WidePlan { piece_count, width, steps: ordered, cost: total, method }
+}
+
+// Whether no other plan that its call allows can cost less. It's false for a shortcut.
+pub fn WidePlan.is_exact(self) -> Bool { @method.is_exact }
+
+// Shows the grouping by the pieces' positions, as in "(0 (1 2) 3)".
+pub fn WidePlan.grouping(self) -> Text { wide_steps.grouping_text(@steps, @piece_count) }
+
+WidePlan is Shown {
+  fn text(self) -> Text { summary(@grouping(), @cost, @method) }
 }

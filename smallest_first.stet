@@ -3,6 +3,7 @@
 
 import ./laws { Merging, no_merging_is_cheaper, size_cost_of, sizes_of }
 import ./steps { Step }
+import ./wide_steps { Inputs }
 
 part proofs/lower_bound, proofs/smallest_first
 
@@ -56,9 +57,49 @@ pub fn cheapest(sizes: [Int]) -> Found {
   found
 }
 
+pub data WideFound { steps: List<Inputs>, cost: i128 }
+
+// Does the same with steps of up to `width` inputs, and makes as few steps as any plan can.
+pub fn cheapest_wide(sizes: [Int], width: Int) -> WideFound {
+  require width >= 2, every size in sizes { size >= 0 }
+
+  var pieces = rising_piles(sizes), results = Deque<Pile>()
+  var found = WideFound { steps: [], cost: 0 }
+  if sizes.size < 2 { return found }
+
+  // Only the first step may have room to spare, since room is worth least among the smallest.
+  var input_count = 2 + (sizes.size - 2) % (width - 1)
+  while pieces.size + results.size > 1 {
+    var inputs = List<Size>(), size: i128 = 0
+    for _ in 0..input_count {
+      pile = pop_smallest(edit pieces, edit results)
+      inputs.push(pile.slot)
+      size += pile.size
+    }
+
+    inputs.sort()
+    results.push_back(Pile { size, slot: inputs[0] })
+    found.steps.push(inputs)
+    found.cost += size
+    input_count = width
+  }
+
+  found
+}
+
+fn rising_piles(sizes: [Int]) -> Deque<Pile> {
+  var sorted = List.filled_by(sizes.size, slot => slot)
+  sorted.sort_by_int(slot => sizes[slot])
+
+  var piles = Deque<Pile>()
+  piles.reserve(sizes.size)
+  for slot in sorted { piles.push_back(Pile { size: sizes[slot], slot }) }
+  piles
+}
+
 fn pop_smallest(edit pieces: Deque<Pile>, edit results: Deque<Pile>) -> Pile {
   is_piece =
     pieces.first() is some(piece) and not (results.first() is some(made) and made.size < piece.size)
   smallest = if is_piece { pieces.pop_front() } else { results.pop_front() }
-  smallest else panic("each step has two piles to combine")
+  smallest else panic("each step has enough piles to combine")
 }

@@ -143,6 +143,15 @@ pub fn run<T, E>(
 
 // Writes the pieces' positions with a pair of parentheses for each step, as in "((0 1) 2)".
 pub fn grouping_text(steps: [Step], piece_count: Size) -> Text {
+  text_with_parentheses(steps, piece_count, _ => true)
+}
+
+// Writes the pieces' positions, with parentheses around the results of just some of the steps.
+pub fn text_with_parentheses(
+  steps: [Step],
+  piece_count: Size,
+  has_parentheses: fn(Step) -> Bool,
+) -> Text {
   // Joining texts at each step would take quadratic time, so this links the pieces in the order
   // they're written, and counts the parentheses beside each.
   var next = List.filled(piece_count, 0), last = List.filled_by(piece_count, piece => piece)
@@ -150,8 +159,10 @@ pub fn grouping_text(steps: [Step], piece_count: Size) -> Text {
   for step in steps {
     next[last[step.left]] = step.right
     last[step.left] = last[step.right]
-    opened[step.left] += 1
-    closed[last[step.left]] += 1
+    if has_parentheses(step) {
+      opened[step.left] += 1
+      closed[last[step.left]] += 1
+    }
   }
 
   var text = "", piece = 0

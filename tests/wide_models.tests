@@ -1,0 +1,53 @@
+// Slow models of what the wide calls promise, which share no code with the package.
+
+import foldplan { WidePlan }
+import random
+
+// A plan's cost and then its number of steps, so that a better plan's is less.
+pub type Effort = (i128, Int)
+
+pub fn effort_of(plan: WidePlan) -> Effort { (plan.cost, plan.steps.size) }
+
+pub fn total_of(sizes: [Int]) -> i128 { sizes.sum(size => i128(size)) }
+
+// Each list has its own scale, from all ties and zeros up to totals that outgrow an Int.
+pub fn mixed_sizes(edit rng: random.Rng, count: Size) -> List<Int> {
+  bits = [1, 2, 4, 10, 30, 62][rng.below(6)]
+  is_skewed = rng.below(2) == 0
+  List.filled_by(count, _ => rng.below(1 << if is_skewed { rng.below(bits + 1) } else { bits }))
+}
+
+// Follows the steps by hand, and expects each to be allowed and to cost what it says.
+pub fn expect_sound(plan: WidePlan, sizes: [Int], width: Int) {
+  var slots = List.filled_by(sizes.size, piece => some(("{piece}", i128(sizes[piece]))))
+  var spent: i128 = 0
+  for step in plan.steps {
+    expect 2 <= step.inputs.size <= width and step.inputs.is_sorted()
+    inputs = step.inputs.map(slot => slots[slot].take() else panic("an input is missing"))
+    size = inputs.sum(input => input.1)
+    expect step.cost == size
+    spent += size
+    slots[step.inputs[0]] = ("({inputs.map(input => input.0).join(" ")})", size)
+  }
+
+  expect plan.cost == spent and plan.piece_count == sizes.size and plan.width == width
+  expect every slot in 1..sizes.size { slots[slot] is none }
+  expect sizes.is_empty() or slots[0] == (plan.grouping(), total_of(sizes))
+}
+
+// Tries every set of inputs at every step.
+pub fn least_in_any_order(sizes: [Int], width: Int) -> Effort {
+  var efforts = List<Effort>()
+  for chosen in 0..1 << sizes.size {
+    var size = 0, rest = List<Int>()
+    for at in 0..sizes.size {
+      if (chosen >> at) & 1 == 1 { size += sizes[at] } else { rest.push(sizes[at]) }
+    }
+
+    if not 2 <= sizes.size - rest.size <= width { continue }
+    (cost, steps) = least_in_any_order(rest + [size], width)
+    efforts.push((cost + size, steps + 1))
+  }
+
+  efforts.min() else (0, 0)
+}
