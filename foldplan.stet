@@ -302,6 +302,17 @@ fn wide_plan_of(
   WidePlan { piece_count, width, steps: ordered, cost: total, method }
 }
 
+// Calls `combine` once for each step, with that step's inputs, and returns none if there are no
+// pieces. It stops at the first failure, and drops the pieces and results that are left.
+pub fn WidePlan.run<T, E>(self, take pieces: List<T>, combine: fn(take List<T>) -> T fails E) -> T?
+    fails E | WrongPieceCount {
+  if pieces.size != @piece_count {
+    fail WrongPieceCount { planned: @piece_count, given: pieces.size }
+  }
+
+  wide_steps.run(@steps, pieces, combine)
+}
+
 // Whether no other plan that its call allows can cost less. It's false for a shortcut.
 pub fn WidePlan.is_exact(self) -> Bool { @method.is_exact }
 

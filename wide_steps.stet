@@ -39,6 +39,26 @@ pub fn split_into_pairs(steps: [WideStep]) -> List<Step> {
   pairs
 }
 
+// Moves each value into the step that needs it, so nothing is copied or kept past its last use.
+pub fn run<T, E>(
+  steps: [WideStep],
+  take pieces: List<T>,
+  combine: fn(take List<T>) -> T fails E,
+) -> T? fails E {
+  var slots = List<T?>()
+  for piece in take pieces { slots.push(piece) }
+  for step in steps {
+    var values = List<T>()
+    for slot in step.inputs {
+      values.push(slots[slot].take() else panic("an input's slot is empty"))
+    }
+
+    slots[step.inputs[0]] = combine(values)
+  }
+
+  if slots.is_empty() { none } else { slots[0].take() }
+}
+
 // Writes the pieces' positions with a pair of parentheses for each step, as in "(0 (1 2) 3)".
 pub fn grouping_text(steps: [WideStep], piece_count: Size) -> Text {
   var is_last_input = List.filled(piece_count, false)

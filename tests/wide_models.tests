@@ -35,6 +35,21 @@ pub fn expect_sound(plan: WidePlan, sizes: [Int], width: Int) {
   expect sizes.is_empty() or slots[0] == (plan.grouping(), total_of(sizes))
 }
 
+// Expects a run to make one call for each step, in the plan's order, with that step's inputs.
+pub fn expect_run_follows_steps(plan: WidePlan) {
+  var slots = List.filled_by(plan.piece_count, piece => "{piece}"), calls = 0
+  answer = plan.run(copy slots, values => {
+    inputs = plan.steps[calls].inputs
+    expect values == inputs.map(slot => slots[slot]) and 2 <= values.size <= plan.width
+    calls += 1
+    slots[inputs[0]] = "({values.join(" ")})"
+    slots[inputs[0]]
+  })
+
+  expect calls == plan.steps.size
+  expect answer == if plan.piece_count == 0 { none } else { plan.grouping() }
+}
+
 // Tries every set of inputs at every step.
 pub fn least_in_any_order(sizes: [Int], width: Int) -> Effort {
   var efforts = List<Effort>()
