@@ -10,6 +10,7 @@ import ./search
 import ./shortcuts
 import ./smallest_first
 import ./steps
+import ./wide_schedule
 import ./wide_steps
 
 // A full search of 500 pieces calls each prediction about 21 million times.
@@ -252,6 +253,7 @@ pub type WideStep = wide_steps.WideStep
 pub type WidePlan {
   pub readonly piece_count: Size,
   pub readonly width: Int,
+  // In the order to run them. No other order of these steps holds fewer results at once.
   pub readonly steps: List<WideStep>,
   // The sum of the steps' costs.
   pub readonly cost: i128,
@@ -281,16 +283,17 @@ fn check_width_and_sizes(width: Int, sizes: [Int]) fails WidthTooSmall | Negativ
   if sizes.find_where(size => size < 0) is some(position) { fail NegativeSize { position } }
 }
 
-// Checks that the steps that a method proposes are allowed, and cost what the method said.
+// Schedules the steps that a method proposes, and checks that they're allowed and cost what the
+// method said.
 fn wide_plan_of(
-  take proposed: List<wide_steps.Inputs>,
+  proposed: [wide_steps.Inputs],
   proposed_cost: i128,
   method: Method,
   sizes: [Int],
   width: Int,
 ) -> WidePlan {
   piece_count = sizes.size
-  ordered = wide_steps.priced(proposed, sizes)
+  ordered = wide_steps.priced(wide_schedule.fewest_held(proposed, piece_count), sizes)
   if not wide_steps.fit_width(ordered, width) { panic("a step is too wide or out of order") }
 
   pairs = wide_steps.split_into_pairs(ordered)
@@ -315,6 +318,9 @@ pub fn WidePlan.run<T, E>(self, take pieces: List<T>, combine: fn(take List<T>) 
 
 // Whether no other plan that its call allows can cost less. It's false for a shortcut.
 pub fn WidePlan.is_exact(self) -> Bool { @method.is_exact }
+
+// The most results that exist at once during a run, counted as for a Plan.
+pub fn WidePlan.most_held(self) -> Int { wide_schedule.most_held(@steps, @piece_count) }
 
 // Shows the grouping by the pieces' positions, as in "(0 (1 2) 3)".
 pub fn WidePlan.grouping(self) -> Text { wide_steps.grouping_text(@steps, @piece_count) }

@@ -1,12 +1,14 @@
 import foldplan { NegativeSize, WidthTooSmall, plan_in_any_order, plan_wide_in_any_order }
 import random
-import ./wide_models { effort_of, expect_sound, least_in_any_order, mixed_sizes }
+import ./wide_models {
+  effort_of, expect_sound, fewest_held_by_any_order, least_in_any_order, mixed_sizes,
+}
 
 test "only the first step has room to spare" {
   best = plan_wide_in_any_order([5, 1, 9, 2, 7, 3], 3)
   expect "{best}" == "((0 (1 3) 5) 2 4) costs 41 (exact)"
   expect best.steps.map(step => step.cost) == [3, 11, 27]
-  expect best.method == :smallest_first
+  expect best.method == :smallest_first and best.most_held() == 2
 }
 
 test "sizes of zero take no extra steps" {
@@ -70,4 +72,12 @@ test "a long plan's steps are allowed, and cost what they say" (seed: u32) {
   width = 2 + rng.below(20)
   expect_sound(plan_wide_in_any_order(sizes, width), sizes, width)
   expect plan_wide_in_any_order(sizes, 2).cost == plan_in_any_order(sizes).cost
+}
+
+test "no other order of a plan's steps holds fewer results" (seed: u32) {
+  var rng = random.new(seed)
+  width = 2 + rng.below(3)
+  count = rng.below(12 * (width - 1))
+  best = plan_wide_in_any_order(mixed_sizes(edit rng, count), width)
+  expect best.most_held() == fewest_held_by_any_order(best.steps)
 }

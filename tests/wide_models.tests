@@ -1,6 +1,6 @@
 // Slow models of what the wide calls promise, which share no code with the package.
 
-import foldplan { WidePlan }
+import foldplan { WidePlan, WideStep }
 import random
 
 // A plan's cost and then its number of steps, so that a better plan's is less.
@@ -65,4 +65,32 @@ pub fn least_in_any_order(sizes: [Int], width: Int) -> Effort {
   }
 
   efforts.min() else (0, 0)
+}
+
+// Tries every order in which the steps could run.
+pub fn fewest_held_by_any_order(steps: [WideStep]) -> Int {
+  var known = Map<Int, Int>()
+  best_peak(steps, 0, edit known)
+}
+
+// The bit set `done` has the steps that have run already.
+fn best_peak(steps: [WideStep], done: Int, edit known: Map<Int, Int>) -> Int {
+  if done == (1 << steps.size) - 1 { return 0 }
+  if known.get(done) is some(peak) { return peak }
+
+  var results = Set<Int>(), awaited = Set<Int>(), ready = List<Int>()
+  for at, step in steps {
+    if (done & (1 << at)) != 0 {
+      for slot in step.inputs { _ = results.swap_remove(slot) }
+      results.add(step.inputs[0])
+    } else {
+      if not step.inputs.any(slot => awaited.has(slot)) { ready.push(at) }
+      awaited.add(step.inputs[0])
+    }
+  }
+
+  rest = ready.map(at => best_peak(steps, done | (1 << at), edit known)).min() else panic("stuck")
+  peak = max(results.size + 1, rest)
+  known[done] = peak
+  peak
 }
