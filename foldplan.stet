@@ -11,6 +11,7 @@ import ./shortcuts
 import ./smallest_first
 import ./steps
 import ./wide_schedule
+import ./wide_search
 import ./wide_steps
 
 // A full search of 500 pieces calls each prediction about 21 million times.
@@ -267,9 +268,19 @@ WidthTooSmall is Shown {
   fn text(self) -> Text { "the width is {@width}, but has to be at least 2" }
 }
 
-// Finds the cheapest plan whose steps have at most `width` inputs, in O(n log n) time. A step costs
-// the total size of its inputs, and its result has that size. Calling this gives permission to
-// reorder the pieces, so run the plan only with an operation that's commutative and associative.
+// Finds the cheapest grouping of neighbors whose steps have at most `width` inputs, and keeps the
+// pieces in their order. A step costs the total size of its inputs, and its result has that size.
+// Of the plans that cost the least, it gives one with the fewest steps.
+pub fn plan_wide(sizes: [Int], width: Int) -> WidePlan fails WidthTooSmall | NegativeSize {
+  check_width_and_sizes(width, sizes)
+
+  found = wide_search.cheapest(sizes, width)
+  wide_plan_of(found.steps, found.cost, :full_search, sizes, width)
+}
+
+// Plans as `plan_wide` does, but in any order, and always exactly, in O(n log n) time. Calling this
+// gives permission to reorder the pieces, so run the plan only with an operation that's commutative
+// as well as associative.
 pub fn plan_wide_in_any_order(sizes: [Int], width: Int) -> WidePlan
     fails WidthTooSmall | NegativeSize {
   check_width_and_sizes(width, sizes)
@@ -298,6 +309,9 @@ fn wide_plan_of(
 
   pairs = wide_steps.split_into_pairs(ordered)
   if not steps.uses_each_once(pairs, piece_count) { panic("the steps drop or repeat a piece") }
+  if method != :smallest_first and not steps.keeps_order(pairs, piece_count) {
+    panic("the steps reorder the pieces")
+  }
 
   total = wide_steps.total_cost(ordered)
   if total != proposed_cost { panic("the steps don't cost what the method found") }

@@ -67,6 +67,47 @@ pub fn least_in_any_order(sizes: [Int], width: Int) -> Effort {
   efforts.min() else (0, 0)
 }
 
+// Tries every run of neighbors at every step.
+pub fn least_in_order(sizes: [Int], width: Int) -> Effort {
+  var efforts = List<Effort>()
+  for start in 0..sizes.size {
+    for end in start + 2..=min(start + width, sizes.size) {
+      size = sizes[start..end].sum()
+      (cost, steps) = least_in_order(sizes[..start].list() + [size] + sizes[end..].list(), width)
+      efforts.push((cost + size, steps + 1))
+    }
+  }
+
+  efforts.min() else (0, 0)
+}
+
+// The textbook search, for longer lists. It adds a step's inputs one at a time.
+pub fn least_by_textbook(sizes: [Int], width: Int) -> Effort {
+  // least[(start, end, count)] is for making exactly `count` values of the pieces start..end.
+  var least = Map<(Int, Int, Int), Effort>()
+  for start in reverse 0..sizes.size {
+    least[(start, start + 1, 1)] = (0, 0)
+    for end in start + 2..=sizes.size {
+      var wholes = List<Effort>()
+      for count in 2..=min(width, end - start) {
+        var efforts = List<Effort>()
+        for cut in start + count - 1..end {
+          (first, last) = (least[(start, cut, count - 1)], least[(cut, end, 1)])
+          efforts.push((first.0 + last.0, first.1 + last.1))
+        }
+
+        (cost, steps) = efforts.min() else panic("there's a cut")
+        least[(start, end, count)] = (cost, steps)
+        wholes.push((cost + total_of(sizes[start..end]), steps + 1))
+      }
+
+      least[(start, end, 1)] = wholes.min() else panic("there's a count")
+    }
+  }
+
+  if sizes.is_empty() { (0, 0) } else { least[(0, sizes.size, 1)] }
+}
+
 // Tries every order in which the steps could run.
 pub fn fewest_held_by_any_order(steps: [WideStep]) -> Int {
   var known = Map<Int, Int>()

@@ -1,4 +1,4 @@
-import foldplan { WrongPieceCount, plan_wide_in_any_order }
+import foldplan { WrongPieceCount, plan_wide, plan_wide_in_any_order }
 import random
 import ./wide_models { expect_run_follows_steps, mixed_sizes }
 
@@ -21,14 +21,50 @@ test "a run in any order makes the plan's steps, and uses each piece once" (seed
   expect (best.run(lists, inputs => merged(inputs)) else []) == positions
 }
 
+const letters: List<Text> = ["a", "b", "c", "d", "e"]
+
+test "each call gets its step's inputs, in order" {
+  var calls = List<List<Text>>()
+  joined = plan_wide([1, 1, 100, 1, 1], 3).run(letters, inputs => {
+    calls.push(inputs)
+    inputs.join("")
+  })
+
+  expect joined == "abcde"
+  expect calls == [["a", "b"], ["d", "e"], ["ab", "c", "de"]]
+}
+
+data DiskFull {}
+
+test "a run stops at the first failure, and passes it on" {
+  var calls = 0
+  expect plan_wide([1, 1, 100, 1, 1], 3).run(letters, inputs => {
+    calls += 1
+    if calls == 2 { fail DiskFull {} }
+    inputs.join("")
+  }) fails DiskFull {}
+
+  expect calls == 2
+}
+
+type Texts = List<Text> where it.size <= 40
+
+test "joining texts gives what a fold from the left gives" (texts: Texts) {
+  best = plan_wide(texts.map(text => Int(text.size)), each(2, 3, 7))
+  expect_run_follows_steps(best)
+  expect (best.run(texts, inputs => inputs.join("")) else "") == texts.join("")
+}
+
 test "no pieces give none, and one is returned without a call" {
+  expect plan_wide([], 2).run(List<Int>(), _ => panic("combined")) is none
+  expect plan_wide([7], 2).run([42], _ => panic("combined")) == 42
   expect plan_wide_in_any_order([], 2).run(List<Int>(), _ => panic("combined")) is none
   expect plan_wide_in_any_order([7], 2).run([42], _ => panic("combined")) == 42
 }
 
 test "the wrong number of pieces is refused before anything is combined" {
   given = each(0, 4, 6)
-  best = plan_wide_in_any_order([1, 1, 100, 1, 1], 3)
+  best = plan_wide([1, 1, 100, 1, 1], 3)
   expect best.run(List.filled(given, 1), _ => panic("combined")) fails WrongPieceCount {
     planned: 5,
     given,
