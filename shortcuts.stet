@@ -14,18 +14,31 @@ pub fn best_guess<D: Owned + Copy>(
 ) -> Guess {
   claim result.cost <= unplanned_cost(descriptions, cost, describe)
 
-  count = descriptions.size
-  if count < 2 { return Guess { steps: [], cost: 0 } }
+  if descriptions.size < 2 { return Guess { steps: [], cost: 0 } }
 
-  // Folding outward from a matrix chain's shortest side costs at most twice the least (Chandra,
-  // 1975), and that side is at one of these cuts. Cheapest pairs first suits costs such as size.
-  cuts: List<Size> = [0, cheapest_cut(descriptions, cost, describe), count]
-  var guesses = cuts.map(cut => fold_outward(cut, count))
-  guesses.push(cheapest_pairs_first(descriptions, cost, describe))
+  var guesses = all_guesses(descriptions, cost, describe)
   totals = guesses.map(guess => total_cost(guess, descriptions, cost, describe))
   proof left_fold_is_unplanned(guesses[0], descriptions, cost, describe)
   best = totals.find_min_by(total => total) else panic("there are four guesses")
   Guess { steps: guesses.swap_remove(best), cost: totals[best] }
+}
+
+// Returns the groupings that `best_guess` chooses from. It only compares costs, so they can be of a
+// type that's larger than an Int.
+pub fn all_guesses<D: Owned + Copy, C: Plain + Ordered>(
+  descriptions: [D],
+  cost: pure fn(D, D) -> C,
+  describe: pure fn(D, D) -> D,
+) -> List<List<Step>> {
+  require descriptions.size >= 2
+
+  // Folding outward from a matrix chain's shortest side costs at most twice the least (Chandra,
+  // 1975), and that side is at one of these cuts. Cheapest pairs first suits costs such as size.
+  count = descriptions.size
+  cuts: List<Size> = [0, cheapest_cut(descriptions, cost, describe), count]
+  var guesses = cuts.map(cut => fold_outward(cut, count))
+  guesses.push(cheapest_pairs_first(descriptions, cost, describe))
+  guesses
 }
 
 // The grouping that a caller would use with no plan at all.
@@ -57,9 +70,9 @@ fn fold_outward(cut: Size, count: Size) -> List<Step> {
 }
 
 // Returns the cut at which joining all the pieces before it to all the rest costs least.
-fn cheapest_cut<D: Owned + Copy>(
+fn cheapest_cut<D: Owned + Copy, C: Plain + Ordered>(
   descriptions: [D],
-  cost: pure fn(D, D) -> Int,
+  cost: pure fn(D, D) -> C,
   describe: pure fn(D, D) -> D,
 ) -> Size {
   require descriptions.size >= 2
@@ -80,14 +93,16 @@ fn cheapest_cut<D: Owned + Copy>(
 }
 
 // An offer to join the neighbors left..right and right..end. It's stale once either has changed.
-type Offer { cost: Int, left: Size, right: Size, end: Size }
+type Offer<C: Plain> { cost: C, left: Size, right: Size, end: Size }
 
-fn is_cheaper(a: Offer, b: Offer) -> Bool { (a.cost, a.left) < (b.cost, b.left) }
+fn is_cheaper<C: Plain + Ordered>(a: Offer<C>, b: Offer<C>) -> Bool {
+  (a.cost, a.left) < (b.cost, b.left)
+}
 
 // Joins whichever two neighbors are cheapest to join, until one run is left.
-fn cheapest_pairs_first<D: Owned + Copy>(
+fn cheapest_pairs_first<D: Owned + Copy, C: Plain + Ordered>(
   descriptions: [D],
-  cost: pure fn(D, D) -> Int,
+  cost: pure fn(D, D) -> C,
   describe: pure fn(D, D) -> D,
 ) -> List<Step> {
   count = descriptions.size
@@ -95,7 +110,7 @@ fn cheapest_pairs_first<D: Owned + Copy>(
   // Slot i holds the pieces i..ends[i], and the run before it is in slot previous[i].
   var slots = copy descriptions, ends = List.filled_by(count, slot => slot + 1)
   var previous = List.filled_by(count, slot => slot - 1)
-  var offers = Heap<Offer>(), steps = List<Step>()
+  var offers = Heap<Offer<C>>(), steps = List<Step>()
   for left in 0..count - 1 { offers.push(offer_at(left, slots, ends, cost), is_cheaper) }
   while offers.pop(is_cheaper) is some(Offer { left, right, end, .. }) {
     if ends[left] != right or ends[right] != end { continue }
@@ -117,7 +132,12 @@ fn cheapest_pairs_first<D: Owned + Copy>(
   steps
 }
 
-fn offer_at<D>(left: Size, slots: [D], ends: [Int], cost: pure fn(D, D) -> Int) -> Offer {
+fn offer_at<D, C: Plain>(
+  left: Size,
+  slots: [D],
+  ends: [Int],
+  cost: pure fn(D, D) -> C,
+) -> Offer<C> {
   right = ends[left]
   Offer { cost: cost(slots[left], slots[right]), left, right, end: ends[right] }
 }
