@@ -12,6 +12,7 @@ import ./smallest_first
 import ./steps
 import ./wide_schedule
 import ./wide_search
+import ./wide_shortcuts
 import ./wide_steps
 
 // A full search of 500 pieces calls each prediction about 21 million times.
@@ -271,8 +272,17 @@ WidthTooSmall is Shown {
 // Finds the cheapest grouping of neighbors whose steps have at most `width` inputs, and keeps the
 // pieces in their order. A step costs the total size of its inputs, and its result has that size.
 // Of the plans that cost the least, it gives one with the fewest steps.
-pub fn plan_wide(sizes: [Int], width: Int) -> WidePlan fails WidthTooSmall | NegativeSize {
+//
+// The search takes cubic time and quadratic memory, so a list of more than `search_limit` pieces
+// gets a shortcut, unless it fits in one step.
+pub fn plan_wide(sizes: [Int], width: Int, search_limit: Size = default_search_limit) -> WidePlan
+    fails WidthTooSmall | NegativeSize {
   check_width_and_sizes(width, sizes)
+
+  if sizes.size > max(search_limit, width) {
+    guess = wide_shortcuts.best_guess(sizes, width)
+    return wide_plan_of(guess.steps, guess.cost, :shortcut_for_many_pieces, sizes, width)
+  }
 
   found = wide_search.cheapest(sizes, width)
   wide_plan_of(found.steps, found.cost, :full_search, sizes, width)

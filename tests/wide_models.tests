@@ -108,6 +108,18 @@ pub fn least_by_textbook(sizes: [Int], width: Int) -> Effort {
   if sizes.is_empty() { (0, 0) } else { least[(0, sizes.size, 1)] }
 }
 
+// Each pass combines batches of `width` from the left, and a batch of one is free.
+pub fn cost_in_passes(sizes: [Int], width: Int) -> i128 {
+  var piles = sizes.map(size => i128(size)), cost: i128 = 0
+  while piles.size > 1 {
+    cost += piles.sum()
+    if piles.size % width == 1 { cost -= piles[piles.size - 1] }
+    piles = piles.chunks(width).map(batch => batch.sum())
+  }
+
+  cost
+}
+
 // Tries every order in which the steps could run.
 pub fn fewest_held_by_any_order(steps: [WideStep]) -> Int {
   var known = Map<Int, Int>()
