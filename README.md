@@ -65,6 +65,72 @@ Every plan from `plan_inexact` is a shortcut. Where neither case applies, its `m
 `:shortcut_for_unreliable_equality`: the full search was made, but `==` can't be relied on. If
 what the search found costs more than folding from the left, the plan is that fold.
 
+## Many pieces in one step
+A real merge reads many files at once, up to a limit such as the number that may be open. A *wide*
+plan takes the pieces' sizes and a width, and each of its steps combines from two to that many
+pieces or earlier results. A step costs their total size, and its result has that size.
+
+```stet
+import io
+import me/foldplan
+
+// Merges sorted files, with at most `width` in each step, and returns the file that has it all.
+fn merge_files(take files: List<Path>, width: Int, scratch: Path) -> Path? {
+  sizes = files.map(file => Int(io.stat(file)?.size else fail io.error(file, :missing)))
+
+  // A merge gives the same answer in any order. To join files end to end, call `plan_wide`.
+  plan = foldplan.plan_wide_in_any_order(sizes, width)
+  Console.print("{plan}")  // ((0 (1 3) 5) 2 4) costs 82 (exact)
+
+  var made = 0
+  plan.run(files, inputs => {
+    var lines = List<Text>()
+    for input in inputs {
+      for line in io.read_text(input).lines() { lines.push("{line}\n") }
+    }
+
+    made += 1
+    output: Path = "{scratch}/merged_{made}.txt"
+    io.save(output, lines.sorted().join(""))
+    output
+  })
+}
+
+fn main() {
+  io.with_temp_folder(folder => {
+    var files = List<Path>()
+    for at, letters in ["bfjnr", "a", "cegikmoqs", "dz", "hlptuvw", "axy"] {
+      file: Path = "{folder}/part_{at}.txt"
+      io.save(file, letters.char_list().map(letter => "{letter}\n").join(""))
+      files.push(file)
+    }
+
+    if merge_files(files, 3, folder) is some(merged) {
+      Console.print(io.read_text(merged).lines().join(""))  // aabcdefghijklmnopqrstuvwxyz
+    }
+  })
+}
+```
+
+| Call | What it does |
+|-|-|
+| `plan_wide(sizes, width, search_limit = 500)` | Finds the cheapest grouping of neighbors, and keeps the pieces in order. It takes a shortcut if there are more pieces than both `search_limit` and `width`. |
+| `plan_wide_in_any_order(sizes, width)` | Always finds the cheapest plan. Calling it is your permission to reorder, so your operation has to be commutative too. |
+| `plan.run(pieces, combine)` | Calls `combine` once for each step, with a List of that step's inputs. Otherwise it's as above. |
+| `plan.steps` | The execution order. Each step has `inputs`, its slots with the lowest first, and its own `cost`, as an i128. Its result goes in the lowest slot, so the answer ends up in slot 0. |
+| `plan.cost`, `plan.grouping()`, `plan.is_exact()`, `plan.method` | As above. The grouping has one pair of parentheses for each step. |
+| `plan.most_held()` | Counted as above, but it can be far more than log2 of the number of pieces, since all of a step's inputs are held at once. |
+
+Both calls return a `WidePlan`. They fail with `WidthTooSmall` for a width below two, and otherwise
+with `NegativeSize` for the first negative size. Of the plans that cost the least, an exact one has
+the fewest steps.
+
+A shortcut never costs more than what `plan` gives for the same sizes and limit, with the sum as both
+predictions. Nor does it cost more than working in passes, each of which combines batches of `width`
+from the left. It takes about 2 s for a million pieces, and a plan in any order 0.2 s at most. The
+full search takes under a second for 500 pieces at any width. Its time is cubic and its memory
+quadratic, and both grow with the logarithm of the width.
+
 ## What's proved
 Of every plan from `plan` or `plan_inexact`:
 - It keeps your pieces in order. With an associative function, running it gives the same result as

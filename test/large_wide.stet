@@ -1,0 +1,83 @@
+// Makes and runs wide plans for the largest lists that they're meant for, and prints how long each
+// took to plan.
+import foldplan { WidePlan }
+import random
+
+fn random_sizes(count: Size) -> List<Int> {
+  var rng = random.new(1)
+  List.filled_by(count, _ => 1 + rng.below(1 << rng.below(20)))
+}
+
+fn timed(title: Str, is_exact: Bool, make: fn() -> WidePlan) -> WidePlan {
+  start = Clock.monotonic()
+  plan = make()
+  elapsed = Clock.monotonic() - start
+  Console.print("{title}, width {plan.width}: cost {plan.cost}, planned in {elapsed}")
+  if plan.is_exact() != is_exact { panic("the plan has the wrong label") }
+  if plan.grouping().count("(") != plan.steps.size { panic("the grouping is incomplete") }
+  plan
+}
+
+// The positions first..end, as a piece that shows whether it's joined to its neighbor.
+data Span { first: Int, end: Int }
+data NotNeighbors {}
+
+fn in_order(title: Str, is_exact: Bool, sizes: [Int], width: Int) -> WidePlan {
+  plan = timed("{title} in order", is_exact, () => {
+    foldplan.plan_wide(sizes, width) catch _ { panic("the input is valid") }
+  })
+
+  whole = plan.run(List.filled_by(sizes.size, at => Span { first: at, end: at + 1 }), spans => {
+    if not 2 <= spans.size <= width { panic("a step has the wrong number of inputs") }
+    if any at in 1..spans.size { spans[at - 1].end != spans[at].first } { fail NotNeighbors {} }
+    Span { first: spans[0].first, end: spans[spans.size - 1].end }
+  })
+
+  if whole != (Span { first: 0, end: sizes.size }) { panic("a piece was lost") }
+  plan
+}
+
+fn in_any_order(title: Str, sizes: [Int], width: Int) -> WidePlan {
+  plan = timed("{title} in any order", true, () => {
+    foldplan.plan_wide_in_any_order(sizes, width) catch _ { panic("the input is valid") }
+  })
+
+  pieces = sizes.map(size => i128(size))
+  var spent: i128 = 0
+  total = plan.run(pieces, inputs => {
+    spent += inputs.sum()
+    inputs.sum()
+  })
+
+  if total != pieces.sum() or spent != plan.cost { panic("the run didn't go as planned") }
+  plan
+}
+
+// Returns the costs in order and in any order.
+fn both_costs(title: Str, is_exact: Bool, sizes: [Int], width: Int) -> (i128, i128) {
+  fixed = in_order(title, is_exact, sizes, width)
+  free = in_any_order(title, sizes, width)
+  if free.cost > fixed.cost { panic("a free order cost more than a fixed one") }
+  (fixed.cost, free.cost)
+}
+
+fn main() {
+  // A width of 479 gives the search as many tables as any below 500.
+  for width in [2, 16, 479] {
+    _ = both_costs("500 files", true, random_sizes(foldplan.default_search_limit), width)
+  }
+
+  sizes = random_sizes(1_000_000)
+  for width in [2, 16, 999_999, 1_000_000] {
+    _ = both_costs("a million files", width == sizes.size, sizes, width)
+  }
+
+  // All these ties make the shortcut as deep as it's long.
+  _ = both_costs("a million empty files", false, List.filled(1_000_000, 0), 3)
+
+  for size in [1, Int.max_value()] {
+    least = i128(size) * 3_000_000
+    costs = both_costs("a million of size {size}", false, List.filled(1_000_000, size), 100)
+    if costs != (least, least) { panic("three passes are the cheapest") }
+  }
+}
