@@ -10,6 +10,7 @@ import ./search
 import ./shortcuts
 import ./smallest_first
 import ./steps
+import ./wide_laws
 import ./wide_schedule
 import ./wide_search
 import ./wide_shortcuts
@@ -261,6 +262,9 @@ pub type WidePlan {
   pub readonly cost: i128,
   pub readonly method: Method,
 }
+  claim wide_steps.are_within(@steps, @width)
+  claim steps.is_complete(wide_steps.pairs_of(@steps), @piece_count)
+  claim @method == :smallest_first or steps.is_in_order(wide_steps.pairs_of(@steps), @piece_count)
 
 // The width was below two, so no step could combine anything.
 pub data WidthTooSmall { width: Int }
@@ -333,6 +337,16 @@ fn wide_plan_of(
 // pieces. It stops at the first failure, and drops the pieces and results that are left.
 pub fn WidePlan.run<T, E>(self, take pieces: List<T>, combine: fn(take List<T>) -> T fails E) -> T?
     fails E | WrongPieceCount {
+  spec count = old pieces.size
+
+  claim before wide_steps.call_combine<T>(values, _) { 2 <= values.size <= @width }
+  claim if count != @piece_count { fails WrongPieceCount }
+  claim if count == @piece_count
+      and wide_laws.is_associative_fold(combine)
+      and (@method != :smallest_first or wide_laws.commutes(combine)) {
+    succeeds and identical(result, wide_laws.folded_by_twos(old pieces, combine))
+  }
+
   if pieces.size != @piece_count {
     fail WrongPieceCount { planned: @piece_count, given: pieces.size }
   }

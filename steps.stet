@@ -2,7 +2,7 @@
 
 import ./laws { folded, folds_join, is_associative, is_commutative }
 
-part proofs/steps
+part proofs/pairs, proofs/steps
 
 // Think of a row of slots, in which slot i starts out holding piece i. A step combines the values
 // in two slots, puts the result in `left` and leaves `right` empty. The answer ends up in slot 0.

@@ -1,7 +1,13 @@
 // The steps of a wide plan, each of which may combine many slots, and what can be worked out by
 // following them.
 
-import ./steps { Step, text_with_parentheses }
+import ./laws { folded }
+import ./steps {
+  Step, is_complete, is_in_order, pairs_give_fold, slots_after, text_with_parentheses,
+}
+import ./wide_laws { commutes, folded_by_twos, folds_its_list, is_associative_fold, of_two }
+
+part proofs/wide_run
 
 // The slots that one step combines, lowest first. Its result goes in the first, and the rest are
 // left empty.
@@ -24,16 +30,37 @@ pub fn priced(take steps: List<Inputs>, sizes: [Int]) -> List<WideStep> {
 pub fn total_cost(steps: [WideStep]) -> i128 { steps.sum(step => step.cost) }
 
 // Whether each step lists its inputs lowest first, and has no more than `width` of them.
+pub spec fn are_within(steps: [WideStep], width: Int) -> Bool {
+  every step in steps { step.inputs.size <= width and step.inputs.is_sorted() }
+}
+
 pub fn fit_width(steps: [WideStep], width: Int) -> Bool {
+  claim result == are_within(steps, width)
+
   steps.all(step => step.inputs.size <= width and step.inputs.is_sorted())
 }
 
-// Splits each step into steps of two, which add one input after another to its first. They move the
-// same pieces to the same slots, so what checks a plan of pairs can check a wide one.
+// Steps of two that add the other inputs to the first, one after another.
+pub spec fn pairs_in(inputs: [Size]) -> [Step] {
+  first = inputs.first() else return []
+  inputs[1..].map(right => Step { left: first, right })
+}
+
+// These pairs move the same pieces to the same slots as the wide steps do, so what's said of a plan
+// of pairs can be said of a wide one.
+pub spec fn pairs_of(steps: [WideStep]) -> [Step] {
+  last = steps.last() else return []
+  pairs_of(steps[..steps.size - 1]) + pairs_in(last.inputs)
+}
+
 pub fn split_into_pairs(steps: [WideStep]) -> List<Step> {
+  claim result == pairs_of(steps)
+
   var pairs = List<Step>()
-  for step in steps {
-    for right in step.inputs[1..] { pairs.push(Step { left: step.inputs[0], right }) }
+  for at, step in steps {
+    invariant pairs == pairs_of(steps[..at])
+
+    pairs.extend(step.inputs[1..].map(right => Step { left: step.inputs[0], right }))
   }
 
   pairs
@@ -45,18 +72,55 @@ pub fn run<T, E>(
   take pieces: List<T>,
   combine: fn(take List<T>) -> T fails E,
 ) -> T? fails E {
-  var slots = List<T?>()
-  for piece in take pieces { slots.push(piece) }
-  for step in steps {
-    var values = List<T>()
-    for slot in step.inputs {
-      values.push(slots[slot].take() else panic("an input's slot is empty"))
-    }
+  spec count = old pieces.size
+  spec is_a_fold = is_associative_fold(combine)
+    and (is_in_order(pairs_of(steps), count)
+      or (is_complete(pairs_of(steps), count) and commutes(combine)))
+  claim if succeeds and is_a_fold { identical(result, folded_by_twos(old pieces, combine)) }
 
-    slots[step.inputs[0]] = combine(values)
+  var slots = List<T?>()
+  for at, piece in take pieces {
+    invariant slots.size == at
+    invariant every slot in 0..at { identical(slots[slot], some((old pieces)[slot])) }
+
+    slots.push(piece)
   }
 
+  for at, step in steps {
+    invariant slots.size == count
+    invariant if folds_its_list(combine) { are_after(slots, steps[..at], old pieces, combine) }
+
+    spec before = slots
+    values = take_all(edit slots, step.inputs)
+    proof if folds_its_list(combine) {
+      step_makes_its_pairs(before, slots, values, steps[..at + 1], old pieces, combine)
+    }
+
+    slots[step.inputs[0]] = call_combine(values, combine)
+  }
+
+  proof if is_a_fold and count > 0 { answer_is_fold(slots, steps, old pieces, combine) }
   if slots.is_empty() { none } else { slots[0].take() }
+}
+
+// Every call of `combine` goes through here, so that a claim can say what it's given.
+pub fn call_combine<T, E>(take values: List<T>, combine: fn(take List<T>) -> T fails E) -> T
+    fails E {
+  combine(values)
+}
+
+fn take_all<T>(edit slots: List<T?>, inputs: [Size]) -> List<T> {
+  claim are_taken_from(old slots, inputs, result) and are_left_of(old slots, inputs, slots)
+
+  var values = List<T>()
+  for at, input in inputs {
+    invariant are_taken_from(old slots, inputs[..at], values)
+    invariant are_left_of(old slots, inputs[..at], slots)
+
+    values.push(slots[input].take() else panic("an input's slot is empty"))
+  }
+
+  values
 }
 
 // Writes the pieces' positions with a pair of parentheses for each step, as in "(0 (1 2) 3)".
