@@ -10,6 +10,7 @@ import ./search
 import ./shortcuts
 import ./smallest_first
 import ./steps
+import ./wide_costs
 import ./wide_laws
 import ./wide_schedule
 import ./wide_search
@@ -265,6 +266,7 @@ pub type WidePlan {
   claim wide_steps.are_within(@steps, @width)
   claim steps.is_complete(wide_steps.pairs_of(@steps), @piece_count)
   claim @method == :smallest_first or steps.is_in_order(wide_steps.pairs_of(@steps), @piece_count)
+  claim @cost == @steps.sum(step => step.cost)
 
 // The width was below two, so no step could combine anything.
 pub data WidthTooSmall { width: Int }
@@ -281,6 +283,24 @@ WidthTooSmall is Shown {
 // gets a shortcut, unless it fits in one step.
 pub fn plan_wide(sizes: [Int], width: Int, search_limit: Size = default_search_limit) -> WidePlan
     fails WidthTooSmall | NegativeSize {
+  claim if width < 2 {
+    fails WidthTooSmall
+  } else if sizes.any(size => size < 0) {
+    fails NegativeSize
+  } else {
+    succeeds
+  }
+
+  claim if succeeds { is_plan_for(result, sizes, width, :in_order) }
+  claim if succeeds {
+    result.method
+      == if sizes.size <= search_limit or sizes.size <= width {
+        :full_search
+      } else {
+        :shortcut_for_many_pieces
+      }
+  }
+
   check_width_and_sizes(width, sizes)
 
   if sizes.size > max(search_limit, width) {
@@ -297,10 +317,29 @@ pub fn plan_wide(sizes: [Int], width: Int, search_limit: Size = default_search_l
 // as well as associative.
 pub fn plan_wide_in_any_order(sizes: [Int], width: Int) -> WidePlan
     fails WidthTooSmall | NegativeSize {
+  claim if width < 2 {
+    fails WidthTooSmall
+  } else if sizes.any(size => size < 0) {
+    fails NegativeSize
+  } else {
+    succeeds
+  }
+
+  claim if succeeds { is_plan_for(result, sizes, width, :any_order) }
+  claim if succeeds { result.method == :smallest_first and result.is_exact() }
+
   check_width_and_sizes(width, sizes)
 
   found = smallest_first.cheapest_wide(sizes, width)
   wide_plan_of(found.steps, found.cost, :smallest_first, sizes, width)
+}
+
+// The plan's steps cost what they say, and come to the cost of a grouping that its call allows.
+spec fn is_plan_for(made: WidePlan, sizes: [Int], width: Int, order: wide_laws.Order) -> Bool {
+  made.piece_count == sizes.size
+    and made.width == width
+    and wide_costs.is_priced(made.steps, sizes)
+    and (sizes.is_empty() or wide_laws.is_possible(made.cost, made.steps.size, sizes, width, order))
 }
 
 fn check_width_and_sizes(width: Int, sizes: [Int]) fails WidthTooSmall | NegativeSize {
@@ -318,7 +357,7 @@ fn wide_plan_of(
   width: Int,
 ) -> WidePlan {
   piece_count = sizes.size
-  ordered = wide_steps.priced(wide_schedule.fewest_held(proposed, piece_count), sizes)
+  ordered = wide_costs.priced(wide_schedule.fewest_held(proposed, piece_count), sizes)
   if not wide_steps.fit_width(ordered, width) { panic("a step is too wide or out of order") }
 
   pairs = wide_steps.split_into_pairs(ordered)
@@ -327,9 +366,10 @@ fn wide_plan_of(
     panic("the steps reorder the pieces")
   }
 
-  total = wide_steps.total_cost(ordered)
+  total = wide_costs.total_cost(ordered)
   if total != proposed_cost { panic("the steps don't cost what the method found") }
 
+  proof if piece_count > 0 { wide_costs.steps_make_a_tree(ordered, sizes, width) }
   WidePlan { piece_count, width, steps: ordered, cost: total, method }
 }
 

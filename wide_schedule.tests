@@ -1,5 +1,6 @@
 import random
-import ./wide_steps { grouping_text, priced }
+import ./wide_costs { priced }
+import ./wide_steps { grouping_text }
 import ./tests/wide_models { fewest_held_by_any_order }
 
 fn unpriced(take steps: List<Inputs>, piece_count: Size) -> List<WideStep> {

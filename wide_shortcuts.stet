@@ -3,7 +3,8 @@
 import ./costs { total_size }
 import ./shortcuts { all_guesses }
 import ./steps { Step }
-import ./wide_steps { Inputs, priced, total_cost }
+import ./wide_costs { priced, total_cost }
+import ./wide_steps { Inputs }
 
 pub data Guess { steps: List<Inputs>, cost: i128 }
 

@@ -15,20 +15,6 @@ pub type Inputs = List<Size> where it.size >= 2
 
 pub data WideStep { inputs: List<Size>, cost: i128 } where inputs.size >= 2
 
-// Gives each step its cost, which is the size of its result.
-pub fn priced(take steps: List<Inputs>, sizes: [Int]) -> List<WideStep> {
-  var slots = sizes.map(size => i128(size)), done = List<WideStep>()
-  for inputs in take steps {
-    for slot in inputs[1..] { slots[inputs[0]] += slots[slot] }
-    cost = slots[inputs[0]]
-    done.push(WideStep { inputs, cost })
-  }
-
-  done
-}
-
-pub fn total_cost(steps: [WideStep]) -> i128 { steps.sum(step => step.cost) }
-
 // Whether each step lists its inputs lowest first, and has no more than `width` of them.
 pub spec fn are_within(steps: [WideStep], width: Int) -> Bool {
   every step in steps { step.inputs.size <= width and step.inputs.is_sorted() }

@@ -1,0 +1,275 @@
+// Why a wide plan's steps cost what the tree that they make does. Each slot is taken to hold a list
+// of trees. A step moves its inputs' lists to its first slot a pair at a time, and makes them one.
+
+part of wide_costs
+
+spec fn are_sizes_after(slots: [i128], pairs: [Step], sizes: [Int]) -> Bool {
+  slots.size == sizes.size
+    and fit_in(pairs, sizes.size)
+    and every slot in 0..sizes.size { slots[slot] == size_in(pairs, slot, sizes) }
+}
+
+proof fn pairs_grow(earlier: [WideStep], inputs: [Size], count: Int) {
+  require 2 <= count <= inputs.size
+
+  spec pairs = pairs_of(earlier) + pairs_in(inputs[..count])
+
+  claim pairs[..pairs.size - 1] == pairs_of(earlier) + pairs_in(inputs[..count - 1])
+  claim pairs[pairs.size - 1] == (Step { left: inputs[0], right: inputs[count - 1] })
+}
+
+spec fn gathered(slots: [List<Tree>], inputs: [Size], count: Int) -> [List<Tree>] {
+  require 1 <= count <= inputs.size
+  claim result.size == slots.size
+
+  if count == 1 { return slots }
+  before = gathered(slots, inputs, count - 1)
+  (left, right) = (inputs[0], inputs[count - 1])
+  if not left < right < slots.size { return before }
+  before.with_item_at(left, before[left] + before[right]).with_item_at(right, [])
+}
+
+spec fn trees_after(steps: [WideStep], sizes: [Int]) -> [List<Tree>] {
+  claim result.size == sizes.size
+
+  last = steps.last() else return sizes.map(size => [Tree.piece(size)])
+  slots = gathered(trees_after(steps[..steps.size - 1], sizes), last.inputs, last.inputs.size)
+  if last.inputs[0] >= sizes.size { return slots }
+  slots.with_item_at(last.inputs[0], [Tree.step(slots[last.inputs[0]])])
+}
+
+spec fn all_join_full_slots(pairs: [Step], count: Int) -> Bool {
+  every at in 0..pairs.size { joins_full_slots(pairs, at, count) }
+}
+
+spec fn all_join_neighbors(pairs: [Step], count: Int) -> Bool {
+  every at in 0..pairs.size { joins_neighbors(pairs, at, count) }
+}
+
+proof fn earlier_pairs_join(pairs: [Step], end: Int, count: Int) {
+  require 0 <= end <= pairs.size
+  claim if all_join_full_slots(pairs, count) {
+    all_join_full_slots(pairs[..end], count) and fit_in(pairs, count)
+  }
+
+  claim if all_join_neighbors(pairs, count) { all_join_neighbors(pairs[..end], count) }
+}
+
+// Whether these trees have the pieces that the pairs leave in a slot.
+spec fn is_slot_after(trees: [Tree], slot: Int, pairs: [Step], sizes: [Int]) -> Bool {
+  if not (0 <= slot < sizes.size and fit_in(pairs, sizes.size)) { return false }
+  if is_emptied(pairs, slot) { return trees.is_empty() }
+
+  trees.size > 0
+    and all_sizes(trees).sum() == size_in(pairs, slot, sizes)
+    and if all_join_neighbors(pairs, sizes.size) {
+      slot <= end_of(pairs, slot) <= sizes.size
+        and all_sizes(trees) == sizes[slot..end_of(pairs, slot)]
+    }
+}
+
+spec fn are_after(slots: [List<Tree>], pairs: [Step], sizes: [Int], width: Int) -> Bool {
+  slots.size == sizes.size
+    and (every slot, trees in slots { is_slot_after(trees, slot, pairs, sizes) })
+    and every trees in slots { all_fit(trees, width) }
+}
+
+proof fn pair_moves_trees(slots: [List<Tree>], pairs: [Step], sizes: [Int], width: Int) {
+  require pairs.size > 0, all_join_full_slots(pairs, sizes.size)
+  require are_after(slots, pairs[..pairs.size - 1], sizes, width)
+
+  spec last = pairs[pairs.size - 1]
+  spec after =
+    slots.with_item_at(last.left, slots[last.left] + slots[last.right]).with_item_at(last.right, [])
+
+  claim last.left < last.right < slots.size
+  claim slots[last.left].size > 0 and slots[last.right].size > 0
+  claim are_after(after, pairs, sizes, width)
+
+  earlier = pairs[..pairs.size - 1]
+  earlier_pairs_join(pairs, pairs.size - 1, sizes.size)
+  prove joins_full_slots(pairs, pairs.size - 1, sizes.size)
+  prove is_slot_after(slots[last.left], last.left, earlier, sizes)
+  prove is_slot_after(slots[last.right], last.right, earlier, sizes)
+  lists_join(slots[last.left], slots[last.right], width)
+  prove if all_join_neighbors(pairs, sizes.size) {
+    joins_neighbors(pairs, pairs.size - 1, sizes.size)
+  }
+
+  prove is_slot_after(after[last.left], last.left, pairs, sizes)
+  prove every slot, trees in after { is_slot_after(trees, slot, pairs, sizes) } by {
+    prove is_slot_after(slots[slot], slot, earlier, sizes)
+  }
+}
+
+proof fn step_gathers_trees(
+  slots: [List<Tree>],
+  earlier: [WideStep],
+  inputs: [Size],
+  count: Int,
+  sizes: [Int],
+  width: Int,
+) {
+  require 1 <= count <= inputs.size
+
+  spec pairs = pairs_of(earlier) + pairs_in(inputs[..count])
+  spec after = gathered(slots, inputs, count)
+
+  require all_join_full_slots(pairs, sizes.size), are_after(slots, pairs_of(earlier), sizes, width)
+  require every trees in slots { trees.size <= 1 }
+
+  claim are_after(after, pairs, sizes, width)
+  claim every slot, trees in after {
+    trees.size <= if slot == inputs[0] { count } else { 1 }
+  }
+
+  claim count == 1 or (inputs[0] < sizes.size and after[inputs[0]].size >= 2)
+
+  if count == 1 {
+    prove pairs == pairs_of(earlier)
+  } else {
+    pairs_grow(earlier, inputs, count)
+    earlier_pairs_join(pairs, pairs.size - 1, sizes.size)
+    step_gathers_trees(slots, earlier, inputs, count - 1, sizes, width)
+    pair_moves_trees(gathered(slots, inputs, count - 1), pairs, sizes, width)
+  }
+}
+
+// What the slots' trees cost, their steps, and how many of their pieces have this size.
+spec fn totals(slots: [List<Tree>], size: Int) -> (Int, Int, Int) {
+  (
+    slots.sum(trees => all_cost(trees)),
+    slots.sum(trees => all_steps(trees)),
+    slots.sum(trees => all_sizes(trees).count_of(size)),
+  )
+}
+
+proof fn gathering_keeps_totals(slots: [List<Tree>], inputs: [Size], count: Int, size: Int) {
+  require 1 <= count <= inputs.size
+  claim totals(gathered(slots, inputs, count), size) == totals(slots, size)
+
+  if count > 1 {
+    gathering_keeps_totals(slots, inputs, count - 1, size)
+    before = gathered(slots, inputs, count - 1)
+    if inputs[0] < inputs[count - 1] < slots.size {
+      lists_join(before[inputs[0]], before[inputs[count - 1]], 2)
+    }
+  }
+}
+
+proof fn slots_hold_trees(steps: [WideStep], sizes: [Int], width: Int, size: Int) {
+  require all_join_full_slots(pairs_of(steps), sizes.size)
+  require are_within(steps, width), is_priced(steps, sizes)
+
+  spec slots = trees_after(steps, sizes)
+
+  claim are_after(slots, pairs_of(steps), sizes, width), every trees in slots { trees.size <= 1 }
+  claim totals(slots, size) == (steps.sum(step => step.cost), steps.size, sizes.count_of(size))
+
+  if steps.last() is some(last) {
+    earlier = steps[..steps.size - 1]
+    prove pairs_of(steps) == pairs_of(earlier) + pairs_in(last.inputs[..last.inputs.size])
+    prove pairs_of(steps)[..pairs_of(earlier).size] == pairs_of(earlier)
+    earlier_pairs_join(pairs_of(steps), pairs_of(earlier).size, sizes.size)
+    slots_hold_trees(earlier, sizes, width, size)
+    before = trees_after(earlier, sizes)
+    step_gathers_trees(before, earlier, last.inputs, last.inputs.size, sizes, width)
+    gathering_keeps_totals(before, last.inputs, last.inputs.size, size)
+    step_joins_trees(
+      gathered(before, last.inputs, last.inputs.size),
+      last.inputs[0],
+      pairs_of(steps),
+      sizes,
+      width,
+      size,
+    )
+  } else {
+    pieces_start_as_trees(sizes, width, size)
+  }
+}
+
+proof fn pieces_start_as_trees(sizes: [Int], width: Int, size: Int) {
+  spec slots = trees_after([], sizes)
+
+  claim are_after(slots, [], sizes, width), every trees in slots { trees.size <= 1 }
+  claim totals(slots, size) == (0, 0, sizes.count_of(size))
+
+  prove every slot in 0..sizes.size {
+    all_sizes(slots[slot]) == [sizes[slot]]
+      and all_cost(slots[slot]) == 0
+      and all_steps(slots[slot]) == 0
+  } by {
+    list_of_one(Tree.piece(sizes[slot]), width)
+  }
+}
+
+proof fn step_joins_trees(
+  slots: [List<Tree>],
+  slot: Int,
+  pairs: [Step],
+  sizes: [Int],
+  width: Int,
+  size: Int,
+) {
+  require are_after(slots, pairs, sizes, width),
+    0 <= slot < slots.size,
+    2 <= slots[slot].size <= width
+  require fit_in(pairs, sizes.size)
+
+  spec after = slots.with_item_at(slot, [Tree.step(slots[slot])])
+  spec before = totals(slots, size)
+
+  claim are_after(after, pairs, sizes, width)
+  claim totals(after, size) == (before.0 + size_in(pairs, slot, sizes), before.1 + 1, before.2)
+
+  list_of_one(Tree.step(slots[slot]), width)
+  prove is_slot_after(slots[slot], slot, pairs, sizes)
+  prove all_sizes(after[slot]) == all_sizes(slots[slot])
+  prove is_slot_after(after[slot], slot, pairs, sizes)
+}
+
+pub proof fn steps_make_a_tree(steps: [WideStep], sizes: [Int], width: Int) {
+  require is_complete(pairs_of(steps), sizes.size),
+    are_within(steps, width),
+    is_priced(steps, sizes)
+  require sizes.size > 0
+
+  spec cost = steps.sum(step => step.cost)
+
+  claim is_possible(cost, steps.size, sizes, width, :any_order)
+  claim if is_in_order(pairs_of(steps), sizes.size) {
+    is_possible(cost, steps.size, sizes, width, :in_order)
+  }
+
+  slots = trees_after(steps, sizes)
+  slots_hold_trees(steps, sizes, width, 0)
+  prove is_slot_after(slots[0], 0, pairs_of(steps), sizes)
+  prove not is_emptied(pairs_of(steps), 0)
+  prove every slot in 1..sizes.size { slots[slot].is_empty() } by {
+    prove is_slot_after(slots[slot], slot, pairs_of(steps), sizes)
+  }
+
+  whole = slots[0][0]
+  prove slots[0] == [whole]
+  first_slot_has_all(slots, whole, 0)
+  prove every size in sizes_of(whole) + sizes {
+    sizes_of(whole).count_of(size) == sizes.count_of(size)
+  } by {
+    slots_hold_trees(steps, sizes, width, size)
+    first_slot_has_all(slots, whole, size)
+  }
+
+  list_of_one(whole, width)
+  prove is_allowed(whole, sizes, width, :any_order)
+  prove if is_in_order(pairs_of(steps), sizes.size) { is_allowed(whole, sizes, width, :in_order) }
+}
+
+proof fn first_slot_has_all(slots: [List<Tree>], whole: Tree, size: Int) {
+  require slots.size > 0,
+    slots[0] == [whole],
+    every slot in 1..slots.size { slots[slot].is_empty() }
+  claim totals(slots, size) == (cost_of(whole), step_count(whole), sizes_of(whole).count_of(size))
+
+  list_of_one(whole, 2)
+  if slots.size > 1 { first_slot_has_all(slots[..slots.size - 1], whole, size) }
+}
