@@ -292,6 +292,10 @@ pub fn plan_wide(sizes: [Int], width: Int, search_limit: Size = default_search_l
   }
 
   claim if succeeds { is_plan_for(result, sizes, width, :in_order) }
+  claim if succeeds and result.is_exact() {
+    wide_laws.none_is_better(result.cost, result.steps.size, sizes, width, :in_order)
+  }
+
   claim if succeeds {
     result.method
       == if sizes.size <= search_limit or sizes.size <= width {
@@ -358,6 +362,7 @@ fn wide_plan_of(
 ) -> WidePlan {
   piece_count = sizes.size
   ordered = wide_costs.priced(wide_schedule.fewest_held(proposed, piece_count), sizes)
+  if ordered.size != proposed.size { panic("the schedule lost or added a step") }
   if not wide_steps.fit_width(ordered, width) { panic("a step is too wide or out of order") }
 
   pairs = wide_steps.split_into_pairs(ordered)

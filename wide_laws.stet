@@ -79,3 +79,12 @@ pub spec fn is_possible(cost: Int, steps: Int, sizes: [Int], width: Int, order: 
     is_allowed(tree, sizes, width, order) and cost == cost_of(tree) and steps == step_count(tree)
   }
 }
+
+// No allowed way to combine all the pieces costs less, or costs the same in fewer steps.
+pub spec fn none_is_better(cost: Int, steps: Int, sizes: [Int], width: Int, order: Order) -> Bool {
+  every tree: Tree {
+    if is_allowed(tree, sizes, width, order) {
+      cost < cost_of(tree) or (cost == cost_of(tree) and steps <= step_count(tree))
+    }
+  }
+}

@@ -6,7 +6,13 @@
 // most a + b values is one of at most a beside one of at most b, so the counts can double instead.
 // Each count that gets a table is a tier.
 
+import ./wide_laws {
+  Tree, all_cost, all_fit, all_sizes, all_steps, cost_of, is_allowed, list_of_one, lists_join,
+  none_is_better, none_is_negative, step_count, steps_match_pieces, tree_steps_match_pieces,
+}
 import ./wide_steps { Inputs }
+
+part proofs/wide_search
 
 // A score is a cost times the number of pieces, plus a number of steps. There are fewer steps than
 // pieces, so a lower score is a lower cost, or the same cost in fewer steps.
@@ -21,8 +27,10 @@ pub data Found { steps: List<Inputs>, cost: i128 }
 // Of the groupings that cost the least, it returns one with the fewest steps.
 pub fn cheapest(sizes: [Int], width: Int) -> Found {
   require width >= 2, every size in sizes { size >= 0 }
+  claim none_is_better(result.cost, result.steps.size, sizes, width, :in_order)
 
   count = sizes.size
+  proof last_step_is_needed(sizes, width)
   if count < 2 { return Found { steps: [], cost: 0 } }
 
   // Every plan ends with a step that costs this much.
@@ -34,20 +42,39 @@ pub fn cheapest(sizes: [Int], width: Int) -> Found {
   tiers = tiers_up_to(width)
   var layers = List<Layer>()
   layers.push(List.filled(tiers.size, List.filled(count, Score(0))))
+  proof first_layer_is_sound(layers[0], tiers, sizes, width)
   for extra in 1..count {
+    invariant layers.size == extra and is_table(layers, tiers, sizes, width)
+    invariant are_totals(totals, extra - 1, sizes)
+
     totals = List.filled_by(count - extra, start => totals[start] + sizes[start + extra])
-    layers.push(next_layer(layers, tiers, totals, count))
+    layer = next_layer(layers, tiers, totals, count)
+    proof layer_is_sound(layer, layers, tiers, totals, sizes, width)
+    layers.push(layer)
   }
 
-  Found { steps: chosen_steps(layers, tiers), cost: layers[count - 1][0][0] / count }
+  least = layers[count - 1][0][0]
+  found = Found { steps: chosen_steps(layers, tiers), cost: least / count }
+  if found.steps.size != least % count { panic("the steps aren't as few as the search found") }
+
+  proof whole_is_best(found.cost, found.steps.size, layers, tiers, sizes, width)
+  found
 }
 
 // Returns counts from 1 to `width`, each of which is one more than the last or twice as much.
 fn tiers_up_to(width: Int) -> List<Int> {
   require width >= 1
+  claim are_tiers(result, 1, width)
 
-  if width == 1 { return [1] }
-  tiers_up_to(if width % 2 == 0 { width / 2 } else { width - 1 }) + [width]
+  var tiers: List<Int> = [width], count = width
+  while count > 1 {
+    invariant are_tiers(tiers, count, width)
+
+    count = if count % 2 == 0 { count / 2 } else { count - 1 }
+    tiers.insert(0, count)
+  }
+
+  tiers
 }
 
 // A tier's count is that of the tier before it plus that of this one.
@@ -57,8 +84,16 @@ fn right_tier(tiers: [Int], tier: Size) -> Size {
 
 // Scores the runs that are one piece longer than those in the last layer. `totals` has their sizes.
 fn next_layer(layers: [Layer], tiers: [Int], totals: [i128], piece_count: Size) -> Layer {
+  require tiers.size >= 2
+  claim follows(result, layers, tiers, totals, piece_count)
+
   var layer: Layer = [[]]
-  for tier in 1..tiers.size { layer.push(best_splits(layers, tiers, tier, totals.size)) }
+  for tier in 1..tiers.size {
+    invariant layer.size == tier
+    invariant every done in 1..tier { is_best_row(layer[done], totals.size, layers, tiers, done) }
+
+    layer.push(best_splits(layers, tiers, tier, totals.size))
+  }
 
   // One more step takes a run from the top tier down to a single value.
   layer[0] = List.filled_by(totals.size, start => {
@@ -70,11 +105,22 @@ fn next_layer(layers: [Layer], tiers: [Int], totals: [i128], piece_count: Size) 
 
 // Tries each split of each run. The runs are in the inner loop so that it reads memory in order.
 fn best_splits(layers: [Layer], tiers: [Int], tier: Size, run_count: Size) -> List<Score> {
+  require 0 < tier < tiers.size
+  claim is_best_row(result, run_count, layers, tiers, tier)
+
   var best = List.filled(run_count, Score.max_value())
   for split in 0..layers.size {
+    invariant best.size == run_count
+    invariant every at in 0..run_count { beats_splits(best[at], split, layers, tiers, tier, at) }
+
     lefts = layers[split][tier - 1]
     rights = layers[layers.size - 1 - split][right_tier(tiers, tier)]
     for start in 0..run_count {
+      invariant best.size == run_count
+      invariant every at in 0..run_count {
+        beats_splits(best[at], split + Int(at < start), layers, tiers, tier, at)
+      }
+
       best[start] = min(best[start], lefts[start] + rights[start + split + 1])
     }
   }

@@ -21,3 +21,34 @@ pub proof fn list_of_one(tree: Tree, width: Int) {
   claim all_sizes([tree]) == sizes_of(tree), all_cost([tree]) == cost_of(tree)
   claim all_steps([tree]) == step_count(tree), all_fit([tree], width) == fits(tree, width)
 }
+
+pub spec fn none_is_negative(sizes: [Int]) -> Bool {
+  every size in sizes { size >= 0 }
+}
+
+// Each step leaves at least one value fewer, and at most `width` - 1 fewer.
+pub proof fn steps_match_pieces(trees: [Tree], width: Int) {
+  require all_fit(trees, width)
+
+  spec fewer = all_sizes(trees).size - trees.size
+
+  claim 0 <= all_steps(trees) <= fewer <= all_steps(trees) * (width - 1)
+  claim if none_is_negative(all_sizes(trees)) { all_cost(trees) >= 0 }
+
+  if trees.last() is some(last) {
+    earlier = trees[..trees.size - 1]
+    steps_match_pieces(earlier, width)
+    tree_steps_match_pieces(last, width)
+    prove trees == earlier + [last]
+    lists_join(earlier, [last], width)
+    list_of_one(last, width)
+  }
+}
+
+pub proof fn tree_steps_match_pieces(tree: Tree, width: Int) {
+  require fits(tree, width)
+  claim 0 <= step_count(tree) <= sizes_of(tree).size - 1 <= step_count(tree) * (width - 1)
+  claim if none_is_negative(sizes_of(tree)) { cost_of(tree) >= 0 }
+
+  if tree is :step(inputs) { steps_match_pieces(inputs, width) }
+}
