@@ -331,6 +331,9 @@ pub fn plan_wide_in_any_order(sizes: [Int], width: Int) -> WidePlan
 
   claim if succeeds { is_plan_for(result, sizes, width, :any_order) }
   claim if succeeds { result.method == :smallest_first and result.is_exact() }
+  claim if succeeds {
+    wide_laws.none_is_better(result.cost, result.steps.size, sizes, width, :any_order)
+  }
 
   check_width_and_sizes(width, sizes)
 

@@ -3,9 +3,13 @@
 
 import ./laws { Merging, no_merging_is_cheaper, size_cost_of, sizes_of }
 import ./steps { Step }
+import ./wide_laws {
+  Tree, all_cost, all_fit, all_sizes, is_allowed, list_of_one, lists_join, none_is_better,
+  none_is_negative, step_count, steps_match_pieces, tree_steps_match_pieces,
+}
 import ./wide_steps { Inputs }
 
-part proofs/lower_bound, proofs/smallest_first
+part proofs/lower_bound, proofs/smallest_first, proofs/wide_lower_bound, proofs/wide_smallest_first
 
 type Pile { size: i128, slot: Size }
 
@@ -15,19 +19,9 @@ pub fn cheapest(sizes: [Int]) -> Found {
   require every size in sizes { size >= 0 }
   claim no_merging_is_cheaper(result.cost, sizes)
 
-  var sorted = List.filled_by(sizes.size, slot => slot)
-  sorted.sort_by_int(slot => sizes[slot])
-  spec rising = sorted.map(slot => sizes[slot])
-  proof sorted_slots_give_rising_sizes(sorted, sizes)
-
   // Each result is at least as large as the one before, so both queues stay sorted with no heap.
-  var pieces = Deque<Pile>(), results = Deque<Pile>()
-  pieces.reserve(sizes.size)
-  for at, slot in sorted {
-    invariant is_queue_of(pieces.items(), rising[..at])
-
-    pieces.push_back(Pile { size: sizes[slot], slot })
-  }
+  var pieces = rising_piles(sizes), results = Deque<Pile>()
+  spec rising = sizes_in(pieces.items())
 
   var found = Found { steps: [], cost: 0 }
   spec var progress = Progress {}
@@ -62,38 +56,68 @@ pub data WideFound { steps: List<Inputs>, cost: i128 }
 // Does the same with steps of up to `width` inputs, and makes as few steps as any plan can.
 pub fn cheapest_wide(sizes: [Int], width: Int) -> WideFound {
   require width >= 2, every size in sizes { size >= 0 }
+  claim none_is_better(result.cost, result.steps.size, sizes, width, :any_order)
 
   var pieces = rising_piles(sizes), results = Deque<Pile>()
-  var found = WideFound { steps: [], cost: 0 }
-  if sizes.size < 2 { return found }
+  spec rising = sizes_in(pieces.items())
 
   // Only the first step may have room to spare, since room is worth least among the smallest.
-  var input_count = 2 + (sizes.size - 2) % (width - 1)
+  spare = (1 - sizes.size).floor_mod(width - 1)
+  var found = WideFound { steps: [], cost: 0 }
+  spec var progress = Progress {}
   while pieces.size + results.size > 1 {
+    invariant progress.made.size == found.steps.size and found.cost == progress.made.sum()
+    invariant is_between_wide_steps(progress, rising, width, spare)
+    invariant is_queue_of(pieces.items(), rising[progress.pieces_used..])
+    invariant is_queue_of(results.items(), progress.made[progress.results_used..])
+    invariant found.steps.is_empty() or results.size > 0
+
     var inputs = List<Size>(), size: i128 = 0
-    for _ in 0..input_count {
+    spec before = progress
+    for count in 0..if found.steps.is_empty() { width - spare } else { width } {
+      invariant has_popped(progress, before, count, size, rising)
+      invariant is_queue_of(pieces.items(), rising[progress.pieces_used..])
+      invariant is_queue_of(results.items(), progress.made[progress.results_used..])
+
       pile = pop_smallest(edit pieces, edit results)
+      proof pop_fills_step(progress, before, count, size, rising)
+      spec progress = progress.after_pop(rising)
+      prove pile.size == progress.last
       inputs.push(pile.slot)
       size += pile.size
     }
 
+    proof wide_step_keeps_progress(progress, before, size, rising, width, spare)
+    spec progress = Progress { ..progress, made: progress.made + [size] }
     inputs.sort()
     results.push_back(Pile { size, slot: inputs[0] })
     found.steps.push(inputs)
     found.cost += size
-    input_count = width
   }
 
+  proof least_wide_sums_bound_every_tree(sizes, rising, progress.made, width, spare)
   found
 }
 
 fn rising_piles(sizes: [Int]) -> Deque<Pile> {
+  spec rising = sizes_in(result.items())
+
+  claim is_rising(rising) and is_permutation(sizes, rising) and rising.size == sizes.size
+
   var sorted = List.filled_by(sizes.size, slot => slot)
   sorted.sort_by_int(slot => sizes[slot])
+  spec sorted_sizes = sorted.map(slot => sizes[slot])
+  proof sorted_slots_give_rising_sizes(sorted, sizes)
 
   var piles = Deque<Pile>()
   piles.reserve(sizes.size)
-  for slot in sorted { piles.push_back(Pile { size: sizes[slot], slot }) }
+  for at, slot in sorted {
+    invariant is_queue_of(piles.items(), sorted_sizes[..at])
+
+    piles.push_back(Pile { size: sizes[slot], slot })
+  }
+
+  prove sizes_in(piles.items()) == sorted_sizes
   piles
 }
 
