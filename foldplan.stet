@@ -297,12 +297,11 @@ pub fn plan_wide(sizes: [Int], width: Int, search_limit: Size = default_search_l
   }
 
   claim if succeeds {
-    result.method
-      == if sizes.size <= search_limit or sizes.size <= width {
-        :full_search
-      } else {
-        :shortcut_for_many_pieces
-      }
+    result.is_exact() == (sizes.size <= search_limit or sizes.size <= width)
+  }
+
+  claim if succeeds {
+    result.method == if result.is_exact() { :full_search } else { :shortcut_for_many_pieces }
   }
 
   check_width_and_sizes(width, sizes)
