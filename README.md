@@ -20,7 +20,8 @@ fn main() {
 }
 ```
 
-demo/main.stet multiplies matrices and merges sorted lists. Build it with `stet build demo/main.stet`.
+demo/main.stet multiplies matrices and merges sorted lists. Build it with `stet build
+demo/main.stet`.
 
 | Call | What it does |
 |-|-|
@@ -125,11 +126,11 @@ Both calls return a `WidePlan`. They fail with `WidthTooSmall` for a width below
 with `NegativeSize` for the first negative size. Of the plans that cost the least, an exact one has
 the fewest steps.
 
-A shortcut never costs more than what `plan` gives for the same sizes and limit, with the sum as both
-predictions. Nor does it cost more than working in passes, each of which combines batches of `width`
-from the left. It takes about 2 s for a million pieces, and a plan in any order 0.2 s at most. The
-full search takes under a second for 500 pieces at any width. Its time is cubic and its memory
-quadratic, and both grow with the logarithm of the width.
+A shortcut never costs more than what `plan` gives for the same sizes and limit, with the sum as
+both predictions. Nor does it cost more than working in passes, each of which combines batches of
+`width` from the left. It takes about 2 s for a million pieces, and a plan in any order 0.2 s at
+most. The full search takes under a second for 500 pieces at any width. Its time is cubic and its
+memory quadratic, and both grow with the logarithm of the width.
 
 ## What's proved
 Of every plan from `plan` or `plan_inexact`:
@@ -152,14 +153,29 @@ Of every plan from `plan_in_any_order`, which fails just when a size is negative
   the left.
 - Its cost is the sum of the sizes that its steps combine, and no order or grouping costs less.
 
+Of every plan from `plan_wide` or `plan_wide_in_any_order`, which fail just when the width is below
+two or else a size is negative:
+- Your function never gets more inputs than the width, or fewer than two. Each step lists its inputs
+  lowest first.
+- If your function folds its list with an associative operation, running the plan gives the same
+  result as folding from the left. In any order, the operation has to be commutative too.
+- Each step costs the total size of its inputs. The plan costs what they add up to, which is the
+  cost of a real grouping that its call allows.
+- If it says that it's exact, no plan that its call allows costs less, or the same in fewer steps.
+- One in any order is always exact. One in order keeps your pieces in order, and is exact just when
+  they're within `search_limit` or the width. Otherwise `method` gives many pieces as the reason.
+
 A run with the wrong number of pieces fails with `WrongPieceCount`.
 
 ### What's checked on every call
 The code that lists a plan's steps and orders them isn't proved. So before a plan is returned, its
 steps are checked, and planning panics if they fail. The checks are proved right, and the proofs
 above rest on them:
-- The steps use each piece once, and those from `plan` and `plan_inexact` join only neighbors.
+- The steps use each piece once, and those from `plan`, `plan_inexact` and `plan_wide` join only
+  neighbors.
 - They add up to the cost that the search, the shortcut or the quick method found.
+- A wide plan has as many steps as its method found, and each is within the width and lists its
+  inputs lowest first.
 
 ### Where the proofs stop
 - They cover calls that return. That no check or guard ever panics is only tested.
@@ -182,5 +198,13 @@ above rest on them:
   plan is the cheaper of what the search and the shortcut found.
 - That the full search keeps the fold from the left if nothing beats it.
 - That the predictions are only asked about neighbors, with the left one first.
-- The text of `grouping()` and of a printed plan, and the position that `NegativeSize` gives.
-- That planning and running finish without a panic, on up to a million pieces.
+- The text of `grouping()` and of a printed plan, wide or not, and the numbers that `NegativeSize`
+  and `WidthTooSmall` give.
+- That a shortcut from `plan_wide` costs no more than working in passes, or than the plan from
+  `plan`.
+- That no other order of a wide plan's steps holds fewer results, against trying every order on
+  plans of up to about 20 steps, and that `most_held()` counts them.
+- That a wide run calls your function once for each step, in the plan's order and with the inputs as
+  listed, and stops at the first failure.
+- That planning and running finish without a panic, on up to a million pieces. The times
+  above were measured, and no test enforces them.
