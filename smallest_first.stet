@@ -67,15 +67,15 @@ pub fn cheapest_wide(sizes: [Int], width: Int) -> WideFound {
   spec var progress = Progress {}
   while pieces.size + results.size > 1 {
     invariant progress.made.size == found.steps.size and found.cost == progress.made.sum()
-    invariant is_between_wide_steps(progress, rising, width, spare)
     invariant is_queue_of(pieces.items(), rising[progress.pieces_used..])
     invariant is_queue_of(results.items(), progress.made[progress.results_used..])
-    invariant found.steps.is_empty() or results.size > 0
+
+    // As with pairs, what has been combined so far is the smallest there was.
+    invariant is_between_wide_steps(progress, rising, width, spare)
 
     var inputs = List<Size>(), size: i128 = 0
     spec before = progress
     for count in 0..if found.steps.is_empty() { width - spare } else { width } {
-      invariant has_popped(progress, before, count, size, rising)
       invariant is_queue_of(pieces.items(), rising[progress.pieces_used..])
       invariant is_queue_of(results.items(), progress.made[progress.results_used..])
 

@@ -25,14 +25,12 @@ pub fn priced(take steps: List<Inputs>, sizes: [Int]) -> List<WideStep> {
   claim is_priced(result, sizes) and result.size == old steps.size
 
   var slots = sizes.map(size => i128(size)), done = List<WideStep>()
-  for at, inputs in take steps {
-    invariant done.size == at and is_priced(done, sizes)
+  for inputs in take steps {
     invariant are_sizes_after(slots, pairs_of(done), sizes)
 
     for count in 1..inputs.size {
       invariant are_sizes_after(slots, pairs_of(done) + pairs_in(inputs[..count]), sizes)
 
-      proof pairs_grow(done, inputs, count + 1)
       slots[inputs[0]] += slots[inputs[count]]
     }
 

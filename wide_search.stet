@@ -68,8 +68,6 @@ fn tiers_up_to(width: Int) -> List<Int> {
 
   var tiers: List<Int> = [width], count = width
   while count > 1 {
-    invariant are_tiers(tiers, count, width)
-
     count = if count % 2 == 0 { count / 2 } else { count - 1 }
     tiers.insert(0, count)
   }
@@ -88,12 +86,7 @@ fn next_layer(layers: [Layer], tiers: [Int], totals: [i128], piece_count: Size) 
   claim follows(result, layers, tiers, totals, piece_count)
 
   var layer: Layer = [[]]
-  for tier in 1..tiers.size {
-    invariant layer.size == tier
-    invariant every done in 1..tier { is_best_row(layer[done], totals.size, layers, tiers, done) }
-
-    layer.push(best_splits(layers, tiers, tier, totals.size))
-  }
+  for tier in 1..tiers.size { layer.push(best_splits(layers, tiers, tier, totals.size)) }
 
   // One more step takes a run from the top tier down to a single value.
   layer[0] = List.filled_by(totals.size, start => {
@@ -110,17 +103,12 @@ fn best_splits(layers: [Layer], tiers: [Int], tier: Size, run_count: Size) -> Li
 
   var best = List.filled(run_count, Score.max_value())
   for split in 0..layers.size {
-    invariant best.size == run_count
+    // No split that has been tried beats the score that's kept for its run.
     invariant every at in 0..run_count { beats_splits(best[at], split, layers, tiers, tier, at) }
 
     lefts = layers[split][tier - 1]
     rights = layers[layers.size - 1 - split][right_tier(tiers, tier)]
     for start in 0..run_count {
-      invariant best.size == run_count
-      invariant every at in 0..run_count {
-        beats_splits(best[at], split + Int(at < start), layers, tiers, tier, at)
-      }
-
       best[start] = min(best[start], lefts[start] + rights[start + split + 1])
     }
   }

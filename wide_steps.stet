@@ -43,9 +43,7 @@ pub fn split_into_pairs(steps: [WideStep]) -> List<Step> {
   claim result == pairs_of(steps)
 
   var pairs = List<Step>()
-  for at, step in steps {
-    invariant pairs == pairs_of(steps[..at])
-
+  for step in steps {
     pairs.extend(step.inputs[1..].map(right => Step { left: step.inputs[0], right }))
   }
 

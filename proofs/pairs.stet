@@ -53,13 +53,6 @@ proof fn slots_gather_to_fold<T>(steps: [Step], pieces: [T], combine: fn(take T,
     slots_gather_to_fold(earlier, pieces, combine)
     before = slots_after(earlier, pieces, combine)
     step_keeps_gathered(before, last, combine)
-    prove identical(
-      slots,
-      before
-        .with_item_at(last.left, none)
-        .with_item_at(last.right, none)
-        .with_item_at(last.left, merged(before[last.left], before[last.right], combine)),
-    )
   } else {
     full_slots_gather_to_fold(slots, pieces, pieces.size, combine)
   }

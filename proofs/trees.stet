@@ -39,9 +39,6 @@ pub proof fn steps_match_pieces(trees: [Tree], width: Int) {
     earlier = trees[..trees.size - 1]
     steps_match_pieces(earlier, width)
     tree_steps_match_pieces(last, width)
-    prove trees == earlier + [last]
-    lists_join(earlier, [last], width)
-    list_of_one(last, width)
   }
 }
 

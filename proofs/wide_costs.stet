@@ -9,15 +9,6 @@ spec fn are_sizes_after(slots: [i128], pairs: [Step], sizes: [Int]) -> Bool {
     and every slot in 0..sizes.size { slots[slot] == size_in(pairs, slot, sizes) }
 }
 
-proof fn pairs_grow(earlier: [WideStep], inputs: [Size], count: Int) {
-  require 2 <= count <= inputs.size
-
-  spec pairs = pairs_of(earlier) + pairs_in(inputs[..count])
-
-  claim pairs[..pairs.size - 1] == pairs_of(earlier) + pairs_in(inputs[..count - 1])
-  claim pairs[pairs.size - 1] == (Step { left: inputs[0], right: inputs[count - 1] })
-}
-
 spec fn gathered(slots: [List<Tree>], inputs: [Size], count: Int) -> [List<Tree>] {
   require 1 <= count <= inputs.size
   claim result.size == slots.size
@@ -44,15 +35,6 @@ spec fn all_join_full_slots(pairs: [Step], count: Int) -> Bool {
 
 spec fn all_join_neighbors(pairs: [Step], count: Int) -> Bool {
   every at in 0..pairs.size { joins_neighbors(pairs, at, count) }
-}
-
-proof fn earlier_pairs_join(pairs: [Step], end: Int, count: Int) {
-  require 0 <= end <= pairs.size
-  claim if all_join_full_slots(pairs, count) {
-    all_join_full_slots(pairs[..end], count) and fit_in(pairs, count)
-  }
-
-  claim if all_join_neighbors(pairs, count) { all_join_neighbors(pairs[..end], count) }
 }
 
 // Whether these trees have the pieces that the pairs leave in a slot.
@@ -85,21 +67,6 @@ proof fn pair_moves_trees(slots: [List<Tree>], pairs: [Step], sizes: [Int], widt
   claim last.left < last.right < slots.size
   claim slots[last.left].size > 0 and slots[last.right].size > 0
   claim are_after(after, pairs, sizes, width)
-
-  earlier = pairs[..pairs.size - 1]
-  earlier_pairs_join(pairs, pairs.size - 1, sizes.size)
-  prove joins_full_slots(pairs, pairs.size - 1, sizes.size)
-  prove is_slot_after(slots[last.left], last.left, earlier, sizes)
-  prove is_slot_after(slots[last.right], last.right, earlier, sizes)
-  lists_join(slots[last.left], slots[last.right], width)
-  prove if all_join_neighbors(pairs, sizes.size) {
-    joins_neighbors(pairs, pairs.size - 1, sizes.size)
-  }
-
-  prove is_slot_after(after[last.left], last.left, pairs, sizes)
-  prove every slot, trees in after { is_slot_after(trees, slot, pairs, sizes) } by {
-    prove is_slot_after(slots[slot], slot, earlier, sizes)
-  }
 }
 
 proof fn step_gathers_trees(
@@ -125,11 +92,7 @@ proof fn step_gathers_trees(
 
   claim count == 1 or (inputs[0] < sizes.size and after[inputs[0]].size >= 2)
 
-  if count == 1 {
-    prove pairs == pairs_of(earlier)
-  } else {
-    pairs_grow(earlier, inputs, count)
-    earlier_pairs_join(pairs, pairs.size - 1, sizes.size)
+  if count > 1 {
     step_gathers_trees(slots, earlier, inputs, count - 1, sizes, width)
     pair_moves_trees(gathered(slots, inputs, count - 1), pairs, sizes, width)
   }
@@ -168,9 +131,6 @@ proof fn slots_hold_trees(steps: [WideStep], sizes: [Int], width: Int, size: Int
 
   if steps.last() is some(last) {
     earlier = steps[..steps.size - 1]
-    prove pairs_of(steps) == pairs_of(earlier) + pairs_in(last.inputs[..last.inputs.size])
-    prove pairs_of(steps)[..pairs_of(earlier).size] == pairs_of(earlier)
-    earlier_pairs_join(pairs_of(steps), pairs_of(earlier).size, sizes.size)
     slots_hold_trees(earlier, sizes, width, size)
     before = trees_after(earlier, sizes)
     step_gathers_trees(before, earlier, last.inputs, last.inputs.size, sizes, width)
@@ -198,8 +158,6 @@ proof fn pieces_start_as_trees(sizes: [Int], width: Int, size: Int) {
     all_sizes(slots[slot]) == [sizes[slot]]
       and all_cost(slots[slot]) == 0
       and all_steps(slots[slot]) == 0
-  } by {
-    list_of_one(Tree.piece(sizes[slot]), width)
   }
 }
 
@@ -222,10 +180,7 @@ proof fn step_joins_trees(
   claim are_after(after, pairs, sizes, width)
   claim totals(after, size) == (before.0 + size_in(pairs, slot, sizes), before.1 + 1, before.2)
 
-  list_of_one(Tree.step(slots[slot]), width)
-  prove is_slot_after(slots[slot], slot, pairs, sizes)
   prove all_sizes(after[slot]) == all_sizes(slots[slot])
-  prove is_slot_after(after[slot], slot, pairs, sizes)
 }
 
 pub proof fn steps_make_a_tree(steps: [WideStep], sizes: [Int], width: Int) {
@@ -244,13 +199,8 @@ pub proof fn steps_make_a_tree(steps: [WideStep], sizes: [Int], width: Int) {
   slots = trees_after(steps, sizes)
   slots_hold_trees(steps, sizes, width, 0)
   prove is_slot_after(slots[0], 0, pairs_of(steps), sizes)
-  prove not is_emptied(pairs_of(steps), 0)
-  prove every slot in 1..sizes.size { slots[slot].is_empty() } by {
-    prove is_slot_after(slots[slot], slot, pairs_of(steps), sizes)
-  }
 
   whole = slots[0][0]
-  prove slots[0] == [whole]
   first_slot_has_all(slots, whole, 0)
   prove every size in sizes_of(whole) + sizes {
     sizes_of(whole).count_of(size) == sizes.count_of(size)
@@ -259,9 +209,7 @@ pub proof fn steps_make_a_tree(steps: [WideStep], sizes: [Int], width: Int) {
     first_slot_has_all(slots, whole, size)
   }
 
-  list_of_one(whole, width)
   prove is_allowed(whole, sizes, width, :any_order)
-  prove if is_in_order(pairs_of(steps), sizes.size) { is_allowed(whole, sizes, width, :in_order) }
 }
 
 proof fn first_slot_has_all(slots: [List<Tree>], whole: Tree, size: Int) {

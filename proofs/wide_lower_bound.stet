@@ -71,11 +71,8 @@ proof fn drawn_sizes_are_no_smaller(sizes: [Int], rising: [Int], count: Int) {
   if sizes.is_empty() { return }
   level = rising[sizes.size - 1]
   prove shortfall(rising[sizes.size..], level) == 0
-  prove shortfall(rising, level) == shortfall(rising[..sizes.size], level)
   shortfall_bounds_sum(sizes, level)
   shortfall_bounds_sum(rising[..sizes.size], level)
-  prove rising[..sizes.size].sum() <= sizes.sum()
-  prove rising[count..sizes.size].sum() >= 0
 }
 
 // Trees that get rid of as many values as the first `count` results do cost at least as much.
@@ -108,7 +105,6 @@ proof fn trees_cost_no_less(
     steps_use_level_below(trees, width, level)
   }
 
-  prove count * (width - 1) - spare >= 1
   results = max(count - below.steps, 0)
   trees_cost_no_less(below.trees, results, rising, made, width, spare)
   drawn_sizes_are_no_smaller(sizes, rising, count * width - spare - results)
@@ -130,22 +126,15 @@ proof fn least_wide_sums_bound_every_tree(
   require made.is_empty() or sizes.size - 1 >= made.size * (width - 1) - spare
   claim none_is_better(made.sum(), made.size, sizes, width, :any_order)
 
-  prove none_is_negative(rising)
   prove every tree: Tree {
     if is_allowed(tree, sizes, width, :any_order) {
       made.sum() <= wide_laws.cost_of(tree) and made.size <= step_count(tree)
     }
   } by {
-    list_of_one(tree, width)
     tree_steps_match_pieces(tree, width)
     pieces = wide_laws.sizes_of(tree)
-    prove is_permutation(pieces, rising) and pieces.size == rising.size
     prove none_is_negative(pieces)
-    prove every level in rising { shortfall(pieces, level) <= shortfall(rising, level) } by {
-      permutation_sum(pieces, rising, size => max(level - size, 0))
-    }
 
     trees_cost_no_less([tree], made.size, rising, made, width, spare)
-    prove made.size <= step_count(tree)
   }
 }

@@ -75,12 +75,6 @@ proof fn step_makes_its_pairs<T>(
   claim are_after(rest.with_item_at(inputs[0], some(combine(values))), steps, pieces, combine)
 
   step_folds_inputs(earlier, inputs, inputs.size, values, pieces, (a, b) => of_two(a, b, combine))
-  prove pairs_of(steps) == pairs_of(earlier) + pairs_in(inputs[..inputs.size])
-  after = slots_after(pairs_of(steps), pieces, (a, b) => of_two(a, b, combine))
-  made = folded(values, 0, values.size, (a, b) => of_two(a, b, combine))
-  prove identical(after[inputs[0]], some(made))
-  prove identical(combine(values), made)
-  prove identical(rest.with_item_at(inputs[0], some(made)), after)
 }
 
 proof fn answer_is_fold<T>(

@@ -19,21 +19,10 @@ spec fn is_floor(least: Int, most: Int, run: [Int], width: Int, scale: Int) -> B
 
 spec fn score_of(trees: [Tree], scale: Int) -> Int { all_cost(trees) * scale + all_steps(trees) }
 
-proof fn floor_holds(trees: [Tree], least: Int, most: Int, run: [Int], width: Int, scale: Int) {
-  require is_floor(least, most, run, width, scale)
-  require trees.size <= most, all_fit(trees, width), all_sizes(trees) == run
-  claim least <= score_of(trees, scale)
-
-  unfold is_floor(least, most, run, width, scale)
-  forest = Forest { trees }
-  prove least <= score_of(forest.trees, scale)
-}
-
 proof fn zero_is_a_floor(most: Int, run: [Int], width: Int, scale: Int) {
   require none_is_negative(run), scale >= 0
   claim is_floor(0, most, run, width, scale)
 
-  unfold is_floor(0, most, run, width, scale)
   prove every forest: Forest {
     trees = forest.trees
     if all_fit(trees, width) and all_sizes(trees) == run { 0 <= score_of(trees, scale) }
@@ -50,21 +39,6 @@ proof fn step_raises_floor(least: Int, run: [Int], width: Int, scale: Int) {
   claim is_floor(raised, 1, run, width, scale)
 
   unfold is_floor(raised, 1, run, width, scale)
-  prove every forest: Forest {
-    trees = forest.trees
-    if trees.size <= 1 and all_fit(trees, width) and all_sizes(trees) == run {
-      raised <= score_of(trees, scale)
-    }
-  } by {
-    trees = forest.trees
-    prove trees == [trees[0]]
-    list_of_one(trees[0], width)
-    if trees[0] is :step(inputs) {
-      floor_holds(inputs, least, width, run, width, scale)
-      prove all_cost(trees) == all_cost(inputs) + run.sum()
-        and all_steps(trees) == all_steps(inputs) + 1
-    }
-  }
 }
 
 // Cuts the trees into at most `most` on the left and the rest on the right. A lone tree loses its
@@ -186,16 +160,6 @@ proof fn table_holds(
   claim score_in(layers, extra, tier, start) <= score_of(trees, sizes.size)
 
   prove is_layer(layers[extra], extra, tiers, sizes, width)
-  prove is_row(layers[extra][tier], extra, tiers[tier], sizes, width)
-
-  floor_holds(
-    trees,
-    layers[extra][tier][start],
-    tiers[tier],
-    sizes[start..start + extra + 1],
-    width,
-    sizes.size,
-  )
 }
 
 // This is the heart of the proof: some split of the run scores no more than these trees do.
@@ -221,12 +185,9 @@ proof fn some_split_beats(
   steps_match_pieces(left, width)
   steps_match_pieces(right, width)
   split = all_sizes(left).size - 1
-  prove all_sizes(left) == all_sizes(trees)[..split + 1]
-  prove all_sizes(right) == all_sizes(trees)[split + 1..]
   other = if tiers[tier] % 2 == 0 { tier - 1 } else { 0 }
   table_holds(left, layers, tiers, tier - 1, start, split, sizes, width)
   table_holds(right, layers, tiers, other, start + split + 1, layers.size - 1 - split, sizes, width)
-  prove least <= split_score(layers, tiers, tier, start, split)
 }
 
 proof fn best_splits_make_a_row(
@@ -247,7 +208,6 @@ proof fn best_splits_make_a_row(
     is_floor(least, tiers[tier], sizes[start..start + layers.size + 1], width, sizes.size)
   } by {
     run = sizes[start..start + layers.size + 1]
-    unfold is_floor(least, tiers[tier], run, width, sizes.size)
     prove every forest: Forest {
       trees = forest.trees
       if trees.size <= tiers[tier] and all_fit(trees, width) and all_sizes(trees) == run {
@@ -284,14 +244,11 @@ proof fn layer_is_sound(
   }
 
   top = layer[tiers.size - 1]
-  prove is_row(top, layers.size, width, sizes, width)
   prove every start, least in layer[0] {
     is_floor(least, 1, sizes[start..start + layers.size + 1], width, sizes.size)
   } by {
     step_raises_floor(top[start], sizes[start..start + layers.size + 1], width, sizes.size)
   }
-
-  prove is_row(layer[0], layers.size, 1, sizes, width)
 }
 
 spec fn is_best_row(
@@ -357,8 +314,6 @@ proof fn whole_is_best(
   } by {
     list_of_one(tree, width)
     tree_steps_match_pieces(tree, width)
-    table_holds([tree], layers, tiers, 0, 0, sizes.size - 1, sizes, width)
-    prove cost * sizes.size + steps <= cost_of(tree) * sizes.size + step_count(tree)
   }
 }
 

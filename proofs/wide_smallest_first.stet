@@ -79,11 +79,6 @@ proof fn wide_step_keeps_progress(
   claim is_between_wide_steps(next, rising, width, spare)
 
   count = next.made.size
-  prove every earlier in before.made { earlier <= size }
-  prove size <= width * progress.last and width * before.last <= width * progress.last
-  prove took_the_smallest(next, rising)
-  prove next.made[..next.results_used] == progress.made[..next.results_used]
-  prove next.pieces_used + next.results_used == count * width - spare
   prove every results in 0..count {
     pieces = count * width - spare - results
     if 0 <= pieces <= rising.size {
