@@ -1,7 +1,8 @@
 # foldplan
 Joining files or multiplying a chain of matrices gives the same answer in any grouping, at very
 different costs. This Stet package finds the cheapest grouping, and runs it with your own
-combining function. Add it to a program with `stet add PATH/TO/THIS/FOLDER me/foldplan`.
+combining function. Add it to a program with `stet add PATH/TO/THIS/FOLDER me/foldplan`. If one of
+your steps can take more than two pieces, see Many pieces in one step, below.
 
 ```stet
 import me/foldplan
@@ -20,8 +21,7 @@ fn main() {
 }
 ```
 
-demo/main.stet multiplies matrices and merges sorted lists. Build it with `stet build
-demo/main.stet`.
+demo/main.stet multiplies matrices and merges sorted lists. Build it with `stet build demo/main.stet`.
 
 | Call | What it does |
 |-|-|
