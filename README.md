@@ -113,6 +113,8 @@ fn main() {
 }
 ```
 
+It writes to a temporary folder, which `stet needs src/main.stet --fix` allows in a new program.
+
 | Call | What it does |
 |-|-|
 | `plan_wide(sizes, width, search_limit = 500)` | Finds the cheapest grouping of neighbors, and keeps the pieces in order. It takes a shortcut if there are more pieces than both `search_limit` and `width`. |
