@@ -1,7 +1,11 @@
 # Notes
 
 ## Open questions about the spec
-None.
+- Should new sizes be able to change a plan's label? `with_sizes` was asked to change only the
+  costs, but they can make another plan better, and rule 3 then forbids saying "exact". The rule
+  wins on just those sizes: `is_exact()` is false, and the plan prints "(shortcut)", as any plan
+  that isn't exact does. For example, `(0 (1 2) 3)` at width 3 costs 20 for the sizes 1, 8, 1 and 1,
+  where `(0 1 (2 3))` costs 13. Finding that out takes about as long as planning again.
 
 ## Rules that must always hold
 1. With an associative function, running a plan gives what folding from the left gives. For a plan
@@ -10,7 +14,7 @@ None.
 2. My pieces are never reordered unless I allowed it, and none is dropped or used twice.
 3. No grouping costs less than a plan that says it's exact, whatever I use as a description and
    whatever my predictions read of it. For a wide plan, that's any plan that its call allows, and of
-   those that cost the same, none has fewer steps.
+   those that cost the same, none has fewer steps. After `with_sizes`, that's at the new sizes.
 4. A plan that was made by a shortcut says so, and a shortcut is only taken when the list is over
    the limit, when its descriptions depend on the grouping, or when the full search was made but
    their equality can't be relied on. That last reason is given just by `plan_inexact`, whenever
@@ -22,7 +26,10 @@ None.
 7. No plan from `plan` or `plan_inexact` is predicted to cost more than folding from the left.
 8. A wide plan never gives my function more inputs than the width, or fewer than two.
 9. A shortcut from `plan_wide` never costs more than working in passes, or than what `plan` gives
-   for the same sizes and limit with the sum as both predictions.
+   for the same sizes and limit with the sum as both predictions. That's at the sizes that
+   `plan_wide` was given.
+10. A plan from `with_sizes` has the same steps in the same order, so a run makes the same calls and
+    gives the same answer. It costs what its steps add up to at the new sizes.
 
 ## Other rules
 - Combining the two smallest first is exact, and isn't a shortcut. A plan's `method` still names it.
@@ -34,6 +41,11 @@ None.
   their methods would no longer be the cheapest. A width below two is refused before that.
 - Wide plans add no `Method`, since a caller's `match` would stop building. An exact one in order
   says `:full_search`, even if all its pieces fit in one step and there was nothing to search.
+- `with_sizes` keeps `method`, which says how the steps were chosen and whether they may reorder
+  the pieces. So `method.is_exact` is about the sizes that were planned for, and only the plan's own
+  `is_exact()` is about the new ones.
+- A plan that lost its exactness gets it back with sizes for which it's the best again. One that was
+  made by a shortcut stays a shortcut, even if nothing beats it.
 - The predictions are called many times, also for groupings that aren't chosen, so they have to be
   pure and to accept any two neighboring runs. They're never asked about any other pair.
 - `plan_inexact` compares descriptions with `==`, so one that holds a NaN counts as varying.
