@@ -25,6 +25,7 @@ pub const default_search_limit = 500
 pub type Step = steps.Step
 
 // How a plan was made. Only :smallest_first, from the calls for any order, may reorder the pieces.
+// `is_exact` is about the sizes that were planned for, so after `with_sizes`, ask the plan itself.
 pub table Method                    | is_exact: Bool {
   full_search                       | true
   smallest_first                    | true
@@ -44,7 +45,7 @@ pub type Plan {
   claim @method == :smallest_first or steps.is_in_order(@steps, @piece_count)
   claim @method != :smallest_first or steps.is_complete(@steps, @piece_count)
 
-// A plan was run on a list of another length than it was made for.
+// A plan was given a list of pieces or sizes of another length than it was made for.
 pub data WrongPieceCount { planned: Size, given: Size }
 
 WrongPieceCount is Shown {
@@ -242,11 +243,11 @@ pub fn Plan.most_held(self) -> Int { schedule.most_held(@steps, @piece_count) }
 pub fn Plan.grouping(self) -> Text { steps.grouping_text(@steps, @piece_count) }
 
 Plan is Shown {
-  fn text(self) -> Text { summary(@grouping(), @cost, @method) }
+  fn text(self) -> Text { summary(@grouping(), @cost, @is_exact()) }
 }
 
-fn summary(grouping: Str, cost: i128, method: Method) -> Text {
-  "{grouping} costs {cost} ({if method.is_exact { "exact" } else { "shortcut" }})"
+fn summary(grouping: Str, cost: i128, is_exact: Bool) -> Text {
+  "{grouping} costs {cost} ({if is_exact { "exact" } else { "shortcut" }})"
 }
 
 // A step combines the values in the slots `inputs`, which are listed lowest first, and puts the
@@ -262,8 +263,10 @@ pub type WidePlan {
   // The sum of the steps' costs.
   pub readonly cost: i128,
   pub readonly method: Method,
+  // The method was exact, but another plan is better for the sizes that `with_sizes` gave this one.
+  pub readonly is_no_longer_exact: Bool = false,
 }
-  claim wide_steps.are_within(@steps, @width)
+  claim @width >= 2 and wide_steps.are_within(@steps, @width)
   claim steps.is_complete(wide_steps.pairs_of(@steps), @piece_count)
   claim @method == :smallest_first or steps.is_in_order(wide_steps.pairs_of(@steps), @piece_count)
   claim @cost == @steps.sum(step => step.cost)
@@ -350,6 +353,10 @@ spec fn is_plan_for(made: WidePlan, sizes: [Int], width: Int, order: wide_laws.O
 
 fn check_width_and_sizes(width: Int, sizes: [Int]) fails WidthTooSmall | NegativeSize {
   if width < 2 { fail WidthTooSmall { width } }
+  check_sizes(sizes)
+}
+
+fn check_sizes(sizes: [Int]) fails NegativeSize {
   if sizes.find_where(size => size < 0) is some(position) { fail NegativeSize { position } }
 }
 
@@ -380,6 +387,41 @@ fn wide_plan_of(
   WidePlan { piece_count, width, steps: ordered, cost: total, method }
 }
 
+// Returns a plan with the same steps in the same order, and with their costs at these sizes.
+//
+// A plan that was made exactly says that it's exact just when no other is better at these sizes.
+// Finding that out takes about as long as making it did. A shortcut stays a shortcut.
+pub fn WidePlan.with_sizes(self, sizes: [Int]) -> WidePlan fails WrongPieceCount | NegativeSize {
+  if sizes.size != @piece_count {
+    fail WrongPieceCount { planned: @piece_count, given: sizes.size }
+  }
+
+  check_sizes(sizes)
+
+  priced = wide_costs.priced(@steps.map(step => step.inputs), sizes)
+  cost = wide_costs.total_cost(priced)
+  is_no_longer_exact = @method.is_exact and (cost, priced.size) != @least_cost_and_steps(sizes)
+  WidePlan {
+    piece_count: @piece_count,
+    width: @width,
+    steps: priced,
+    cost,
+    method: @method,
+    is_no_longer_exact,
+  }
+}
+
+// The cost and the number of steps of an exact plan for these sizes, from this plan's call.
+fn WidePlan.least_cost_and_steps(self, sizes: [Int]) -> (i128, Size) {
+  if @method == :smallest_first {
+    found = smallest_first.cheapest_wide(sizes, @width)
+    (found.cost, found.steps.size)
+  } else {
+    found = wide_search.cheapest(sizes, @width)
+    (found.cost, found.steps.size)
+  }
+}
+
 // Calls `combine` once for each step, with that step's inputs, and returns none if there are no
 // pieces. It stops at the first failure, and drops the pieces and results that are left.
 pub fn WidePlan.run<T, E>(self, take pieces: List<T>, combine: fn(take List<T>) -> T fails E) -> T?
@@ -401,8 +443,9 @@ pub fn WidePlan.run<T, E>(self, take pieces: List<T>, combine: fn(take List<T>) 
   wide_steps.run(@steps, pieces, combine)
 }
 
-// Whether no other plan that its call allows can cost less. It's false for a shortcut.
-pub fn WidePlan.is_exact(self) -> Bool { @method.is_exact }
+// Whether no other plan that its call allows can cost less. It's false for a shortcut, and for a
+// plan that another beats at its new sizes.
+pub fn WidePlan.is_exact(self) -> Bool { @method.is_exact and not @is_no_longer_exact }
 
 // The most results that exist at once during a run, counted as for a Plan.
 pub fn WidePlan.most_held(self) -> Int { wide_schedule.most_held(@steps, @piece_count) }
@@ -411,5 +454,5 @@ pub fn WidePlan.most_held(self) -> Int { wide_schedule.most_held(@steps, @piece_
 pub fn WidePlan.grouping(self) -> Text { wide_steps.grouping_text(@steps, @piece_count) }
 
 WidePlan is Shown {
-  fn text(self) -> Text { summary(@grouping(), @cost, @method) }
+  fn text(self) -> Text { summary(@grouping(), @cost, @is_exact()) }
 }
