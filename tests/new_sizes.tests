@@ -1,6 +1,9 @@
 import foldplan { NegativeSize, WidePlan, WrongPieceCount, plan_wide, plan_wide_in_any_order }
 import random
-import ./wide_models { effort_of, expect_run_follows_steps, expect_sound, mixed_sizes }
+import ./wide_models {
+  effort_of, expect_run_follows_steps, expect_sound, least_by_textbook, least_in_any_order,
+  mixed_sizes,
+}
 
 fn by_either_call(sizes: [Int], width: Int) -> WidePlan {
   if each(true, false) { plan_wide(sizes, width) } else { plan_wide_in_any_order(sizes, width) }
@@ -85,6 +88,52 @@ test "a plan isn't called exact while another is cheaper" {
   expect "{beaten}" == "(0 (1 2) 3) costs 20 (shortcut)"
   expect not beaten.is_exact() and beaten.is_no_longer_exact and beaten.method == first.method
   expect beaten.with_sizes([1, 8, 1, 1]) == beaten and beaten.with_sizes([8, 1, 2, 4]) == first
+}
+
+test "nor while another costs the same in fewer steps" {
+  tied = plan_wide([1, 1, 100, 1, 1], 3).with_sizes([0, 0, 0, 0, 0])
+  expect effort_of(tied) == (0, 3) and not tied.is_exact()
+}
+
+test "a plan that only ties with a new one is still exact" {
+  tied = by_either_call([9, 1, 1], 2).with_sizes([1, 1, 1])
+  expect plan_wide([1, 1, 1], 2).grouping() == "((0 1) 2)"
+  expect "{tied}" == "(0 (1 2)) costs 5 (exact)"
+}
+
+test "a plan is only compared with those that its call allows" {
+  expect plan_wide([1, 1, 9], 2).with_sizes([1, 9, 2]).is_exact()
+  expect not plan_wide_in_any_order([1, 1, 9], 2).with_sizes([1, 9, 2]).is_exact()
+}
+
+test "a plan that was searched past the default limit can stay exact" {
+  first = plan_wide(List.filled(501, 1), 2, search_limit: 501)
+  expect first.with_sizes(List.filled(501, 3)).is_exact()
+}
+
+// Sizes near the estimates, so that some plans stay the best and some don't.
+fn drifted(estimates: [Int], edit rng: random.Rng) -> List<Int> {
+  estimates.map(size => max(0, size + rng.below(3) - 1))
+}
+
+test "a plan in order is exact just when no other is better" (seed: u32) {
+  var rng = random.new(seed)
+  count = rng.below(14)
+  width = 2 + rng.below(4)
+  estimates = mixed_sizes(edit rng, count)
+  sizes = drifted(estimates, edit rng)
+  updated = plan_wide(estimates, width).with_sizes(sizes)
+  expect updated.is_exact() == (effort_of(updated) == least_by_textbook(sizes, width))
+}
+
+test "and so is one in any order" (seed: u32) {
+  var rng = random.new(seed)
+  count = rng.below(7)
+  width = 2 + rng.below(3)
+  estimates = List.filled_by(count, _ => rng.below(6))
+  sizes = drifted(estimates, edit rng)
+  updated = plan_wide_in_any_order(estimates, width).with_sizes(sizes)
+  expect updated.is_exact() == (effort_of(updated) == least_in_any_order(sizes, width))
 }
 
 test "any plan keeps its steps, and they cost what the new sizes add up to" (seed: u32) {
