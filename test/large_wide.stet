@@ -1,5 +1,5 @@
-// Makes and runs wide plans for the largest lists that they're meant for, and prints how long each
-// took to plan.
+// Makes and runs wide plans for the largest lists that they're meant for, gives them new sizes, and
+// prints how long each took.
 import foldplan { WidePlan }
 import random
 
@@ -53,11 +53,34 @@ fn in_any_order(title: Str, sizes: [Int], width: Int) -> WidePlan {
   plan
 }
 
+// Gives a plan new sizes, and expects a run to spend what each of its steps then costs.
+fn updated(plan: WidePlan, sizes: [Int]) -> WidePlan {
+  start = Clock.monotonic()
+  fresh = plan.with_sizes(sizes)
+  Console.print("  with new sizes: cost {fresh.cost}, in {Clock.monotonic() - start}")
+
+  var done = 0
+  _ = fresh.run(sizes.map(size => i128(size)), inputs => {
+    step = fresh.steps[done]
+    if step.inputs != plan.steps[done].inputs { panic("a step changed") }
+    if step.cost != inputs.sum() { panic("a step has the wrong cost") }
+    done += 1
+    step.cost
+  })
+
+  fresh
+}
+
 // Returns the costs in order and in any order.
 fn both_costs(title: Str, is_exact: Bool, sizes: [Int], width: Int) -> (i128, i128) {
   fixed = in_order(title, is_exact, sizes, width)
   free = in_any_order(title, sizes, width)
   if free.cost > fixed.cost { panic("a free order cost more than a fixed one") }
+
+  backward = sizes.reversed()
+  _ = updated(fixed, backward)
+  moved = updated(free, backward)
+  if moved.is_exact() != (moved.cost == free.cost) { panic("the new sizes gave the wrong label") }
   (fixed.cost, free.cost)
 }
 
@@ -79,5 +102,12 @@ fn main() {
     least = i128(size) * 3_000_000
     costs = both_costs("a million of size {size}", false, List.filled(1_000_000, size), 100)
     if costs != (least, least) { panic("three passes are the cheapest") }
+  }
+
+  ones = List.filled(1_000_000, 1)
+  for plan in [foldplan.plan_wide(ones, 100), foldplan.plan_wide_in_any_order(ones, 100)] {
+    tripled = updated(plan, List.filled(1_000_000, 3))
+    if tripled.cost != 9_000_000 { panic("each of three passes costs 3,000,000") }
+    if tripled.is_exact() != plan.is_exact() { panic("tripling every size changed the label") }
   }
 }
