@@ -369,6 +369,8 @@ fn wide_plan_of(
   sizes: [Int],
   width: Int,
 ) -> WidePlan {
+  require width >= 2
+
   piece_count = sizes.size
   ordered = wide_costs.priced(wide_schedule.fewest_held(proposed, piece_count), sizes)
   if ordered.size != proposed.size { panic("the schedule lost or added a step") }
@@ -392,6 +394,23 @@ fn wide_plan_of(
 // A plan that was made exactly says that it's exact just when no other is better at these sizes.
 // Finding that out takes about as long as making it did. A shortcut stays a shortcut.
 pub fn WidePlan.with_sizes(self, sizes: [Int]) -> WidePlan fails WrongPieceCount | NegativeSize {
+  claim if sizes.size != @piece_count {
+    fails WrongPieceCount
+  } else if sizes.any(size => size < 0) {
+    fails NegativeSize
+  } else {
+    succeeds
+  }
+
+  claim if succeeds { wide_steps.have_same_inputs(result.steps, @steps) }
+  claim if succeeds { result.method == @method }
+  claim if succeeds { is_plan_for(result, sizes, @width, @order()) }
+
+  // Stale sizes never leave a plan saying that it's exact when another is better.
+  claim if succeeds and result.is_exact() {
+    wide_laws.none_is_better(result.cost, result.steps.size, sizes, @width, @order())
+  }
+
   if sizes.size != @piece_count {
     fail WrongPieceCount { planned: @piece_count, given: sizes.size }
   }
@@ -400,6 +419,9 @@ pub fn WidePlan.with_sizes(self, sizes: [Int]) -> WidePlan fails WrongPieceCount
 
   priced = wide_costs.priced(@steps.map(step => step.inputs), sizes)
   cost = wide_costs.total_cost(priced)
+  proof wide_steps.same_inputs_make_same_pairs(priced, @steps)
+  proof if @piece_count > 0 { wide_costs.steps_make_a_tree(priced, sizes, @width) }
+
   is_no_longer_exact = @method.is_exact and (cost, priced.size) != @least_cost_and_steps(sizes)
   WidePlan {
     piece_count: @piece_count,
@@ -409,6 +431,10 @@ pub fn WidePlan.with_sizes(self, sizes: [Int]) -> WidePlan fails WrongPieceCount
     method: @method,
     is_no_longer_exact,
   }
+}
+
+spec fn WidePlan.order(self) -> wide_laws.Order {
+  if @method == :smallest_first { :any_order } else { :in_order }
 }
 
 // The cost and the number of steps of an exact plan for these sizes, from this plan's call.

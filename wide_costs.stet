@@ -23,6 +23,7 @@ pub spec fn is_priced(steps: [WideStep], sizes: [Int]) -> Bool {
 
 pub fn priced(take steps: List<Inputs>, sizes: [Int]) -> List<WideStep> {
   claim is_priced(result, sizes) and result.size == old steps.size
+  claim every at, step in result { step.inputs == (old steps)[at] }
 
   var slots = sizes.map(size => i128(size)), done = List<WideStep>()
   for inputs in take steps {

@@ -39,6 +39,20 @@ pub spec fn pairs_of(steps: [WideStep]) -> [Step] {
   pairs_of(steps[..steps.size - 1]) + pairs_in(last.inputs)
 }
 
+// Whether two lists have the same steps in the same order, whatever those cost.
+pub spec fn have_same_inputs(steps: [WideStep], others: [WideStep]) -> Bool {
+  steps.size == others.size and every at, step in steps { step.inputs == others[at].inputs }
+}
+
+pub proof fn same_inputs_make_same_pairs(steps: [WideStep], others: [WideStep]) {
+  require have_same_inputs(steps, others)
+  claim pairs_of(steps) == pairs_of(others)
+
+  if steps.size > 0 {
+    same_inputs_make_same_pairs(steps[..steps.size - 1], others[..others.size - 1])
+  }
+}
+
 pub fn split_into_pairs(steps: [WideStep]) -> List<Step> {
   claim result == pairs_of(steps)
 
