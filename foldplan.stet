@@ -395,7 +395,7 @@ fn wide_plan_of(
 // Finding that out takes about as long as making it did. A shortcut stays a shortcut.
 pub fn WidePlan.with_sizes(self, sizes: [Int]) -> WidePlan fails WrongPieceCount | NegativeSize {
   claim if sizes.size != @piece_count {
-    fails WrongPieceCount
+    fails WrongPieceCount { planned, given } and planned == @piece_count and given == sizes.size
   } else if sizes.any(size => size < 0) {
     fails NegativeSize
   } else {
@@ -406,9 +406,12 @@ pub fn WidePlan.with_sizes(self, sizes: [Int]) -> WidePlan fails WrongPieceCount
   claim if succeeds { result.method == @method }
   claim if succeeds { is_plan_for(result, sizes, @width, @order()) }
 
-  // Stale sizes never leave a plan saying that it's exact when another is better.
-  claim if succeeds and result.is_exact() {
-    wide_laws.none_is_better(result.cost, result.steps.size, sizes, @width, @order())
+  // New sizes never leave a plan saying that it's exact when another is better, and that's the only
+  // way in which they change what it says.
+  claim if succeeds {
+    result.is_exact()
+      == (@method.is_exact
+        and wide_laws.none_is_better(result.cost, result.steps.size, sizes, @width, @order()))
   }
 
   if sizes.size != @piece_count {
@@ -439,13 +442,15 @@ spec fn WidePlan.order(self) -> wide_laws.Order {
 
 // The cost and the number of steps of an exact plan for these sizes, from this plan's call.
 fn WidePlan.least_cost_and_steps(self, sizes: [Int]) -> (i128, Size) {
-  if @method == :smallest_first {
+  best = if @method == :smallest_first {
     found = smallest_first.cheapest_wide(sizes, @width)
-    (found.cost, found.steps.size)
+    wide_plan_of(found.steps, found.cost, :smallest_first, sizes, @width)
   } else {
     found = wide_search.cheapest(sizes, @width)
-    (found.cost, found.steps.size)
+    wide_plan_of(found.steps, found.cost, :full_search, sizes, @width)
   }
+
+  (best.cost, best.steps.size)
 }
 
 // Calls `combine` once for each step, with that step's inputs, and returns none if there are no
