@@ -123,16 +123,48 @@ It writes to a temporary folder, which `stet needs src/main.stet --fix` allows i
 | `plan.steps` | The execution order. Each step has `inputs`, its slots with the lowest first, and its own `cost`, as an i128. Its result goes in the lowest slot, so the answer ends up in slot 0. |
 | `plan.cost`, `plan.grouping()`, `plan.is_exact()`, `plan.method` | As above. The grouping has one pair of parentheses for each step. |
 | `plan.most_held()` | Counted as above, but it can be far more than log2 of the number of pieces, since all of a step's inputs are held at once. |
+| `plan.with_sizes(sizes)` | Returns a plan with the same steps, and their costs at these sizes (see Bringing the costs up to date, below). |
 
 Both calls return a `WidePlan`. They fail with `WidthTooSmall` for a width below two, and otherwise
 with `NegativeSize` for the first negative size. Of the plans that cost the least, an exact one has
 the fewest steps.
 
-A shortcut never costs more than what `plan` gives for the same sizes and limit, with the sum as
-both predictions. Nor does it cost more than working in passes, each of which combines batches of
-`width` from the left. It takes about 2 s for a million pieces, and a plan in any order 0.2 s at
-most. The full search takes under a second for 500 pieces at any width. Its time is cubic and its
-memory quadratic, and both grow with the logarithm of the width.
+A shortcut from `plan_wide` never costs more than what `plan` gives for the same sizes and limit,
+with the sum as both predictions. Nor does it cost more than working in passes, each of which
+combines batches of `width` from the left. It takes about 2 s for a million pieces, and a plan in
+any order 0.2 s at most. The full search takes under a second for 500 pieces at any width. Its time
+is cubic and its memory quadratic, and both grow with the logarithm of the width.
+
+### Bringing the costs up to date
+If you planned from estimates, `with_sizes` gives the costs of the same steps at the real sizes. The
+steps, their order, the grouping, the width, `method` and `most_held()` stay as they were, and so
+does the plan that you called it on.
+
+```stet
+import me/foldplan
+
+fn main() {
+  estimated = foldplan.plan_wide([8, 1, 2, 4], 3)
+  real = estimated.with_sizes([10, 2, 3, 5])
+  Console.print("{real}")  // (0 (1 2) 3) costs 25 (exact)
+  Console.print("{real.steps.map(step => step.cost)}")  // [5, 20]
+
+  // For these sizes, (0 1 (2 3)) would cost 13, so the same steps are no longer the cheapest.
+  Console.print("{estimated.with_sizes([1, 8, 1, 1])}")  // (0 (1 2) 3) costs 20 (shortcut)
+}
+```
+
+It fails with `WrongPieceCount` for the wrong number of sizes, and otherwise with `NegativeSize` for
+the first negative one.
+
+- **A plan that was made exactly says so just when it's still the best.** If another that its call
+  allows costs less at the new sizes, or the same in fewer steps, `is_exact()` is false,
+  `is_no_longer_exact` is true, and it prints as a shortcut. Other sizes can make it exact again.
+  Ask `is_exact()`, and not `method`, which only says how the steps were first chosen.
+- **A shortcut stays a shortcut.** The limits above on its cost are for the sizes that it was
+  planned for, and needn't hold at the new ones.
+- **A million pieces take under a second.** But an exact plan is compared with a new one, which
+  takes about as long as planning did. So a raised `search_limit` can slow this call too.
 
 ## What's proved
 Of every plan from `plan` or `plan_inexact`:
@@ -167,6 +199,14 @@ two or else a size is negative:
 - One in any order is always exact. One in order keeps your pieces in order, and is exact just when
   they're within `search_limit` or the width. Otherwise `method` gives many pieces as the reason.
 
+Of every plan from `with_sizes`, which fails just when the number of sizes is wrong, and then gives
+both numbers, or else when a size is negative:
+- It has the same steps in the same order, and the same width and `method`. What's said above of
+  your function's inputs, and of folding from the left, holds for it too.
+- Each step costs the total new size of its inputs, and the plan costs what they add up to.
+- It says that it's exact just when its method was exact, and no plan that its call allows costs
+  less at the new sizes, or the same in fewer steps.
+
 A run with the wrong number of pieces fails with `WrongPieceCount`.
 
 ### What's checked on every call
@@ -178,6 +218,8 @@ above rest on them:
 - They add up to the cost that the search, the shortcut or the quick method found.
 - A wide plan has as many steps as its method found, and each is within the width and lists its
   inputs lowest first.
+
+`with_sizes` makes the same checks of the new plan that it compares an exact one with.
 
 ### Where the proofs stop
 - They cover calls that return. That no check or guard ever panics is only tested.
@@ -208,5 +250,7 @@ above rest on them:
   plans of up to about 20 steps, and that `most_held()` counts them.
 - That a wide run calls your function once for each step, in the plan's order and with the inputs as
   listed, and stops at the first failure.
-- That planning and running finish without a panic, on up to a million pieces. The times
-  above were measured, and no test enforces them.
+- That `with_sizes` leaves `grouping()` and `most_held()` as they were, and that a run then makes
+  the same calls. Its steps are proved to be the same, but what's done with them is only tested.
+- That planning, `with_sizes` and running finish without a panic, on up to a million pieces. The
+  times above were measured, and no test enforces them.
