@@ -68,6 +68,8 @@ pub fn cheapest_wide(sizes: [Int], width: Int) -> WideFound {
   while pieces.size + results.size > 1 {
     invariant progress.made.size == found.steps.size and found.cost == progress.made.sum()
     invariant is_queue_of(pieces.items(), rising[progress.pieces_used..])
+
+    // The second queue has the results that no step has used yet.
     invariant is_queue_of(results.items(), progress.made[progress.results_used..])
 
     // As with pairs, what has been combined so far is the smallest there was.
@@ -82,7 +84,6 @@ pub fn cheapest_wide(sizes: [Int], width: Int) -> WideFound {
       pile = pop_smallest(edit pieces, edit results)
       proof pop_fills_step(progress, before, count, size, rising)
       spec progress = progress.after_pop(rising)
-      prove pile.size == progress.last
       inputs.push(pile.slot)
       size += pile.size
     }

@@ -209,6 +209,7 @@ pub proof fn steps_make_a_tree(steps: [WideStep], sizes: [Int], width: Int) {
     first_slot_has_all(slots, whole, size)
   }
 
+  // So this is the tree that the claims ask for.
   prove is_allowed(whole, sizes, width, :any_order)
 }
 
