@@ -167,6 +167,9 @@ the first negative one.
   takes about as long as planning did. So a raised `search_limit` can slow this call too.
 
 ## What's proved
+"Exact" here means that the plan's `is_exact()` is true. Some of these rules rest on a check that's
+made on every call. The two sections after the rules list those checks, and the proofs' limits.
+
 Of every plan from `plan` or `plan_inexact`:
 - It keeps your pieces in order. With an associative function, running it gives the same result as
   folding from the left.
@@ -174,13 +177,12 @@ Of every plan from `plan` or `plan_inexact`:
 - Shortcut or not, it's never predicted to cost more than folding from the left.
 
 Of every plan from `plan`:
-- If it says that it's exact, no grouping of neighbors is predicted to cost less.
-- It says that it's exact just when the list is within `search_limit`, and each run of neighbors
-  short of the whole gets the same description in every grouping. Otherwise `method` says which of
-  the two reasons made it a shortcut.
+- If it's exact, no grouping of neighbors is predicted to cost less.
+- It's exact just when the list is within `search_limit`, and each run of neighbors gets the same
+  description however it's grouped. The description of the whole list doesn't count.
 
-A plan from `plan_inexact` never says that it's exact, and gives many pieces as its reason just when
-the list is over `search_limit`.
+A plan from `plan_inexact` is never exact. For both calls, `method` gives many pieces as the reason
+for a shortcut just when the list is over `search_limit`. Its other reasons are only tested.
 
 Of every plan from `plan_in_any_order`, which fails just when a size is negative:
 - With an associative and commutative function, running it gives the same result as folding from
@@ -188,26 +190,27 @@ Of every plan from `plan_in_any_order`, which fails just when a size is negative
 - Its cost is the sum of the sizes that its steps combine, and no order or grouping costs less.
 
 Of every plan from `plan_wide` or `plan_wide_in_any_order`, which fail just when the width is below
-two or else a size is negative:
+two or a size is negative:
 - Your function never gets more inputs than the width, or fewer than two. Each step lists its inputs
   lowest first.
 - If your function folds its list with an associative operation, running the plan gives the same
   result as folding from the left. In any order, the operation has to be commutative too.
-- Each step costs the total size of its inputs. The plan costs what they add up to, which is the
-  cost of a real grouping that its call allows.
-- If it says that it's exact, no plan that its call allows costs less, or the same in fewer steps.
-- One in any order is always exact. One in order keeps your pieces in order, and is exact just when
-  they're within `search_limit` or the width. Otherwise `method` gives many pieces as the reason.
+- Each step costs the total size of its inputs, and the plan costs what its steps add up to.
+- If it's exact, no other plan costs less, or the same in fewer steps. That's among plans that keep
+  to the width and, for `plan_wide`, keep the pieces in order.
+- A plan from `plan_wide_in_any_order` is always exact.
+- A plan from `plan_wide` keeps your pieces in order. It's exact unless there are more of them than
+  both `search_limit` and the width, and then `method` gives many pieces as the reason.
 
-Of every plan from `with_sizes`, which fails just when the number of sizes is wrong, and then gives
-both numbers, or else when a size is negative:
+Of every plan from `with_sizes`, which fails just when the number of sizes is wrong or a size is
+negative:
 - It has the same steps in the same order, and the same width and `method`. What's said above of
   your function's inputs, and of folding from the left, holds for it too.
-- Each step costs the total new size of its inputs, and the plan costs what they add up to.
-- It says that it's exact just when its method was exact, and no plan that its call allows costs
-  less at the new sizes, or the same in fewer steps.
+- Each step costs the total new size of its inputs, and the plan costs what its steps add up to.
+- It's exact just when it was exact as first planned and, at the new sizes, no other plan costs less
+  or the same in fewer steps. The other plans are those that the first call could have chosen.
 
-A run with the wrong number of pieces fails with `WrongPieceCount`.
+A run or `with_sizes` that's given the wrong number of pieces fails with `WrongPieceCount`.
 
 ### What's checked on every call
 The code that lists a plan's steps and orders them isn't proved. So before a plan is returned, its
@@ -215,25 +218,27 @@ steps are checked, and planning panics if they fail. The checks are proved right
 above rest on them:
 - The steps use each piece once, and those from `plan`, `plan_inexact` and `plan_wide` join only
   neighbors.
-- They add up to the cost that the search, the shortcut or the quick method found.
-- A wide plan has as many steps as its method found, and each is within the width and lists its
-  inputs lowest first.
+- Their costs add up to the total that planning found.
+- A wide plan has as many steps as planning found, and each is within the width and lists its inputs
+  lowest first.
 
-`with_sizes` makes the same checks of the new plan that it compares an exact one with.
+To see if a plan is still exact, `with_sizes` makes a fresh one, which gets the same checks.
 
 ### Where the proofs stop
-- They cover calls that return. That no check or guard ever panics is only tested.
+- They cover calls that return. That a call doesn't panic is only tested, and nothing is proved of
+  its time or memory.
 - They hold for any functions that you pass, if those have no effects and never fail, panic or
   overflow. So a run whose function writes files, or can fail, isn't covered.
 - Associative means exactly so. Float arithmetic isn't, so a plan may round differently from the
   fold from the left.
-- They're checked with Int pieces. The descriptions are Ints, Lists of Ints for `plan`, and for
-  `plan_inexact` a record that holds a Set, a Map, a float and a type with its own test of equality.
+- They're made for a few types, and your own types run the same code. The pieces are Ints. The
+  descriptions are Ints or Lists of Ints for `plan`. For `plan_inexact`, they're Ints or a record
+  that holds a Set, a Map, a float and a type with its own test of equality.
 
 ## What's only tested
 - Which descriptions each call accepts, by building a caller for each of about 80 types.
-- That `plan_inexact` gives the steps and cost that `plan` does where both apply, and which of the
-  other two reasons it gives.
+- That `plan_inexact` gives the steps and cost that `plan` does where both apply.
+- Whether `method` blames varying descriptions or unreliable equality for a shortcut.
 - That no other order of a plan's steps holds fewer results, against trying every order on plans of
   up to 16 pieces, and the limit on `most_held()`.
 - That a run makes exactly the plan's steps, so that it spends the plan's cost, holds what
@@ -242,8 +247,9 @@ above rest on them:
   plan is the cheaper of what the search and the shortcut found.
 - That the full search keeps the fold from the left if nothing beats it.
 - That the predictions are only asked about neighbors, with the left one first.
-- The text of `grouping()` and of a printed plan, wide or not, and the numbers that `NegativeSize`
-  and `WidthTooSmall` give.
+- The text of `grouping()` and of a printed plan, including its "(exact)" or "(shortcut)".
+- The numbers in a failure, apart from those in a `WrongPieceCount` from `with_sizes`, which are
+  proved.
 - That a shortcut from `plan_wide` costs no more than working in passes, or than the plan from
   `plan`.
 - That no other order of a wide plan's steps holds fewer results, against trying every order on
@@ -252,5 +258,6 @@ above rest on them:
   listed, and stops at the first failure.
 - That `with_sizes` leaves `grouping()` and `most_held()` as they were, and that a run then makes
   the same calls. Its steps are proved to be the same, but what's done with them is only tested.
-- That planning, `with_sizes` and running finish without a panic, on up to a million pieces. The
-  times above were measured, and no test enforces them.
+- That planning, `with_sizes` and running finish without a panic, on up to a million pieces with
+  small descriptions, such as sizes. The times above were measured with those, and no test enforces
+  them. Descriptions that grow, such as Lists of keys, can take far more time and memory.
