@@ -55,3 +55,56 @@ All of it was from a separate program that added the package with `stet add`.
 - Two slips, in a scratch copy, to see what the proofs catch. Reversing a wide step's inputs is
   caught, so the wide run is proved, despite the line "Not proved, since this program doesn't build
   their code". Having `plan` give the wrong reason for varying descriptions isn't caught.
+
+## 2027-01-09, at 991a747
+This second review looked where the first didn't. I found no new bug in the package's code, and one
+in the example that README.md gives for merging files. The code hasn't changed since the first
+review, so its bug is still open.
+
+### The bug: README.md's `merge_files` loses lines if it's given its own earlier result
+- **Input.** `merge_files`, just as README.md has it. The files `a`, `b`, `c` and `d` each hold one
+  line, which is their name.
+  ```stet
+  first = merge_files([a, b], 2, folder) else return
+  second = merge_files([first, c, d], 2, folder) else return
+  ```
+- **The right answer.** `second` has the lines a, b, c and d, since the function "returns the file
+  that has it all", and `first` still has a and b. Nothing says that the folder can only be used
+  once, and merging new files into the last result is an ordinary job. Callers copy this example.
+- **What it did.** `second` had c, c, d and d, and `first` was overwritten with c and d. Nothing
+  failed. Someone who had deleted `a` and `b` after the first merge would have lost their lines.
+  The plan itself, `(0 (1 2))`, was right.
+
+### For the owner to decide
+None of these breaks a stated rule, but each could hurt a user.
+1. **That example keeps every intermediate file.** For 256 files at width 2, `most_held()` is 9, but
+   all 255 results stay on the disk. They take eight times the room of the inputs.
+2. **A wide shortcut can hold far more results than an exact plan.** The sizes 1 to 501 at width 250
+   get 127 steps that hold 127 results and cost 197,004. With `search_limit: 501`, they get 3 steps
+   that hold 2 and cost 157,635. For 501 sizes of 1 at width 16, it's 262 steps against 34.
+   README.md only limits a shortcut's cost.
+3. **`search_limit: Int.max_value()` builds, and then panics** with "not a valid Size", even for
+   three pieces. It's the obvious way to ask for no limit, and a width may be that large. README.md
+   doesn't give the limit's type.
+4. **A wide plan can't be saved as JSON.** Its steps can, but no call makes a plan from them. So
+   someone who plans ahead of time in another process has to keep the estimates and plan again
+   before calling `with_sizes`.
+
+### What I tried
+All but the package's own release was from separate programs that added it with `stet add`.
+- Shipping. The package and a caller with each of README.md's examples pass `stet release`, and
+  `stet prove deps` passes in a caller. Native, JavaScript and Wasm tests gave the same plans for
+  sizes around 2^32, 2^53 and the largest Int, and ran plans of 100,000 pieces.
+- A run's memory. With results of 20 MB, the peak was 20 MB for each that `most_held()` counts, for
+  both kinds of plan, and large pieces weren't copied. Plans a million steps deep, to the left or
+  the right, were made, printed and run in about half a second.
+- Eight tasks giving new sizes to one plan and running it at once, a run inside a run, borrowed
+  pieces, a plan as a constant, and a description with private fields. Building or editing a `Plan`
+  from outside doesn't compile.
+- A search of 1.2 million chains of matrices, with ties and sides of zero, for the worst shortcut.
+  It reached 1.9999 times the least, so the limit of twice held, and is tight.
+- Shortcuts against exact plans, for 501 sizes in nine shapes. Over ten kinds of cost, the worst was
+  2.2 times the least, and over eight widths, 1.33 times. The wide search of 500 pieces took 0.6 s
+  at most, at widths up to 499.
+- Large descriptions that copy cheaply or don't grow. A million shared trees, or 100,000 sketches of
+  1 KB, took under a second and about 200 MB.
