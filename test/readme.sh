@@ -18,3 +18,6 @@ for example in "$folder"/example_*.stet; do
   stet run "$example" > "$folder/printed"
   diff "$folder/expected" "$folder/printed"
 done
+
+# The tests of merging files run a copy of that example. Only the order of its imports may differ.
+diff -I '^import ' "$(grep -l '^fn merge_files' "$folder"/example_*.stet)" demo/merge_files.stet

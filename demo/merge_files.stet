@@ -1,0 +1,39 @@
+import foldplan
+import io
+
+// Merges sorted files, with at most `width` in each step, and returns the file that has it all.
+fn merge_files(take files: List<Path>, width: Int, scratch: Path) -> Path? {
+  sizes = files.map(file => Int(io.stat(file)?.size else fail io.error(file, :missing)))
+
+  // A merge gives the same answer in any order. To join files end to end, call `plan_wide`.
+  plan = foldplan.plan_wide_in_any_order(sizes, width)
+  Console.print("{plan}")  // ((0 (1 3) 5) 2 4) costs 82 (exact)
+
+  var made = 0
+  plan.run(files, inputs => {
+    var lines = List<Text>()
+    for input in inputs {
+      for line in io.read_text(input).lines() { lines.push("{line}\n") }
+    }
+
+    made += 1
+    output: Path = "{scratch}/merged_{made}.txt"
+    io.save(output, lines.sorted().join(""))
+    output
+  })
+}
+
+fn main() {
+  io.with_temp_folder(folder => {
+    var files = List<Path>()
+    for at, letters in ["bfjnr", "a", "cegikmoqs", "dz", "hlptuvw", "axy"] {
+      file: Path = "{folder}/part_{at}.txt"
+      io.save(file, letters.char_list().map(letter => "{letter}\n").join(""))
+      files.push(file)
+    }
+
+    if merge_files(files, 3, folder) is some(merged) {
+      Console.print(io.read_text(merged).lines().join(""))  // aabcdefghijklmnopqrstuvwxyz
+    }
+  })
+}
