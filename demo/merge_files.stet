@@ -3,6 +3,9 @@ import io
 
 // Merges sorted files, with at most `width` in each step, and returns the file that has it all.
 fn merge_files(take files: List<Path>, width: Int, scratch: Path) -> Path? {
+  // It never changes a file that was already there.
+  claim never uses files except [files.read, io.save_new]
+
   sizes = files.map(file => Int(io.stat(file)?.size else fail io.error(file, :missing)))
 
   // A merge gives the same answer in any order. To join files end to end, call `plan_wide`.

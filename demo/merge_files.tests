@@ -1,4 +1,5 @@
 import system { FakeDisk, FakeStdout }
+import tasks
 
 fn disk_with_scratch_folder() -> FakeDisk {
   var disk = FakeDisk.new()
@@ -35,4 +36,46 @@ test "a result can be merged again in the same folder" {
   expect io.read_text(third) == "a\na\nb\nc\nd\n"
   expect io.read_text(second) == "a\nb\nc\nd\n" and io.read_text(first) == "a\nb\n"
   expect [a, b, c, d].map(file => io.read_text(file)) == ["a\n", "b\n", "c\n", "d\n"]
+}
+
+fn lines_of(files: [Path]) -> List<Text> {
+  var lines = List<Text>()
+  for file in files {
+    for line in io.read_text(file).lines() { lines.push(line) }
+  }
+
+  lines
+}
+
+fn leaving_files_unharmed<T, E>(work: fn() -> T fails E) -> T fails E {
+  before = copy Fs.files
+  always(() => before.all((name, contents) => Fs.files.get(name) == contents), work)
+}
+
+type Picks = List<u8> where 1 <= it.size <= 6
+type Width = Int where 2 <= it <= 4
+
+// Each pick chooses one of the first files, or an earlier result.
+data Merge { picks: Picks, width: Width }
+
+type Merges = List<Merge> where it.size <= 4
+
+test "any series of merges keeps every line, and harms no file" (merges: Merges) {
+  var files = ["a", "b", "c"].map(name => one_line_file(name))
+  for merge in merges {
+    inputs = merge.picks.map(pick => files[Int(pick) % files.size])
+    lines = lines_of(inputs).sorted()
+    output = leaving_files_unharmed(() => merged(inputs, merge.width))
+    expect lines_of([output]) == lines
+    files.push(output)
+  }
+}
+
+test "merges can share a folder at the same time" {
+  files = ["a", "b", "c", "d", "e"].map(name => one_line_file(name))
+  outputs = leaving_files_unharmed(() => simulate(only: [], () => {
+    tasks.map_index(3, at => merged(files[at..at + 3], 2))
+  }))
+
+  expect outputs.map(output => lines_of([output]).join("")) == ["abc", "bcd", "cde"]
 }
