@@ -30,6 +30,8 @@
    `plan_wide` was given.
 10. A plan from `with_sizes` has the same steps in the same order, so a run makes the same calls and
     gives the same answer. It costs what its steps add up to at the new sizes.
+11. Merging as README.md shows loses no line, and never changes or removes a file that was there
+    before the call, whatever its name.
 
 ## Other rules
 - Combining the two smallest first is exact, and isn't a shortcut. A plan's `method` still names it.

@@ -1,5 +1,6 @@
 import foldplan
 import io
+import uuid
 
 // Merges sorted files, with at most `width` in each step, and returns the file that has it all.
 fn merge_files(take files: List<Path>, width: Int, scratch: Path) -> Path? {
@@ -12,16 +13,15 @@ fn merge_files(take files: List<Path>, width: Int, scratch: Path) -> Path? {
   plan = foldplan.plan_wide_in_any_order(sizes, width)
   Console.print("{plan}")  // ((0 (1 3) 5) 2 4) costs 82 (exact)
 
-  var made = 0
   plan.run(files, inputs => {
     var lines = List<Text>()
     for input in inputs {
       for line in io.read_text(input).lines() { lines.push("{line}\n") }
     }
 
-    made += 1
-    output: Path = "{scratch}/merged_{made}.txt"
-    io.save(output, lines.sorted().join(""))
+    // With a random name, other merges can use the same folder, now or later.
+    output: Path = "{scratch}/merged_{uuid.v4(Random.bytes(16))}.txt"
+    io.save_new(output, lines.sorted().join(""))
     output
   })
 }
