@@ -79,3 +79,16 @@ test "merges can share a folder at the same time" {
 
   expect outputs.map(output => lines_of([output]).join("")) == ["abc", "bcd", "cde"]
 }
+
+// Merges the files, and expects to have made no more than `most` files that exist at once.
+fn merged_holding(files: [Path], width: Int, most: Int) -> Path {
+  count = Fs.files.size
+  always(() => Fs.files.size <= count + most, () => merged(files, width))
+}
+
+test "256 files are merged with at most 9 more on the disk, and just one is left" {
+  names = List.filled_by(256, at => at.zero_pad(3))
+  files = names.map(name => one_line_file(name))
+  output = merged_holding(files, 2, most: 9)
+  expect Fs.files.size == 257 and lines_of([output]) == names and lines_of(files) == names
+}
