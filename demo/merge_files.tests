@@ -1,3 +1,4 @@
+import sim
 import system { FakeDisk, FakeStdout }
 import tasks
 
@@ -91,4 +92,35 @@ test "256 files are merged with at most 9 more on the disk, and just one is left
   files = names.map(name => one_line_file(name))
   output = merged_holding(files, 2, most: 9)
   expect Fs.files.size == 257 and lines_of([output]) == names and lines_of(files) == names
+}
+
+type LineCounts = List<u8> where 2 <= it.size <= 20
+
+// Files of many sizes, so that their plans have many shapes.
+fn files_with(line_counts: [u8]) -> List<Path> {
+  var files = List<Path>()
+  for at, line_count in line_counts {
+    file: Path = "scratch/{at}"
+    io.save(file, "{at}\n".repeat(line_count))
+    files.push(file)
+  }
+
+  files
+}
+
+test "a merge holds no more files than its plan does results" (counts: LineCounts, width: Width) {
+  files = files_with(counts)
+  plan = foldplan.plan_wide_in_any_order(files.map(file => Int(io.read(file).size)), width)
+  output = merged_holding(files, width, most: plan.most_held())
+  expect Fs.files.size == files.size + 1 and lines_of([output]) == lines_of(files).sorted()
+}
+
+test "a merge that fails leaves the folder as it was" (counts: LineCounts, width: Width) {
+  files = files_with(counts)
+  unreadable = files[Sim.below(files.size)]
+  io.save(unreadable, io.read(unreadable) + [0xff])
+
+  before = copy Fs.files
+  expect merged(files, width) fails io.Error { reason: :not_utf8, .. }
+  expect Fs.files == before
 }
