@@ -54,3 +54,5 @@
 - When descriptions vary, the plan is the cheaper of what the search and the shortcut found.
 - A run with the wrong number of pieces fails before it combines any. A run that fails drops its
   pieces and the results so far.
+- README.md's merge removes each result's file once the step that reads it has written its own, so
+  it has no more than `most_held()` at once. If it fails, it tries to remove those that are left.

@@ -77,9 +77,10 @@ import me/foldplan
 import uuid
 
 // Merges sorted files, with at most `width` in each step, and returns the file that has it all.
+// That's a new file in `scratch`, unless there's only one to merge, which is returned as it is.
 fn merge_files(take files: List<Path>, width: Int, scratch: Path) -> Path? {
-  // It never changes a file that was already there.
-  claim never uses files except [files.read, io.save_new]
+  // It never writes over a file that was already there.
+  claim never uses files except [files.read, io.save_new, io.remove]
 
   sizes = files.map(file => Int(io.stat(file)?.size else fail io.error(file, :missing)))
 
@@ -87,6 +88,8 @@ fn merge_files(take files: List<Path>, width: Int, scratch: Path) -> Path? {
   plan = foldplan.plan_wide_in_any_order(sizes, width)
   Console.print("{plan}")  // ((0 (1 3) 5) 2 4) costs 82 (exact)
 
+  // The files that this call has made and still needs. It removes no others.
+  var results = Map<Text, Path>()
   plan.run(files, inputs => {
     var lines = List<Text>()
     for input in inputs {
@@ -96,8 +99,20 @@ fn merge_files(take files: List<Path>, width: Int, scratch: Path) -> Path? {
     // With a random name, other merges can use the same folder, now or later.
     output: Path = "{scratch}/merged_{uuid.v4(Random.bytes(16))}.txt"
     io.save_new(output, lines.sorted().join(""))
+    results[output.display()] = output
+
+    for input in inputs {
+      if results.swap_remove(input.display()) is some(used) { io.remove(used) }
+    }
+
     output
-  })
+  }) catch e {
+    for _, file in results {
+      as_cleanup(() => io.remove(file)) catch _ {}
+    }
+
+    fail e
+  }
 }
 
 fn main() {
@@ -261,6 +276,9 @@ To see if a plan is still exact, `with_sizes` makes a fresh one, which gets the 
   listed, and stops at the first failure.
 - That `with_sizes` leaves `grouping()` and `most_held()` as they were, and that a run then makes
   the same calls. Its steps are proved to be the same, but what's done with them is only tested.
+- That the example of merging files keeps every line, removes no file that it didn't make, and has
+  no more of its own on the disk than `most_held()`. The compiler checks that it only writes by
+  `io.save_new`, which replaces nothing.
 - That planning, `with_sizes` and running finish without a panic, on up to a million pieces with
   small descriptions, such as sizes. The times above were measured with those, and no test enforces
   them. Descriptions that grow, such as Lists of keys, can take far more time and memory.

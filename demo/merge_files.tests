@@ -124,3 +124,13 @@ test "a merge that fails leaves the folder as it was" (counts: LineCounts, width
   expect merged(files, width) fails io.Error { reason: :not_utf8, .. }
   expect Fs.files == before
 }
+
+test "whatever fails, no file is harmed, and a merge that succeeds has every line" {
+  first = merged(["a", "b"].map(name => one_line_file(name)), 2)
+  files = ["c", "d"].map(name => one_line_file(name)) + [first]
+  output = leaving_files_unharmed(() => simulate(() => sim.with_crashes(() => {
+    merge_files(files, 2, "scratch") catch _ { none }
+  })))
+
+  if output is some(file) { expect io.read_text(file) == "a\nb\nc\nd\n" }
+}
