@@ -3,10 +3,8 @@
 import foldplan { Plan, plan, plan_inexact }
 import unix
 
-const most_megabytes = 250
-
 // The peak is the whole run's, so this stops at the first plan that goes over.
-fn measured(title: Str, make: fn() -> Plan) -> Plan {
+fn measured(title: Str, most_megabytes: Int, make: fn() -> Plan) -> Plan {
   start = Clock.monotonic()
   made = make()
   elapsed = Clock.monotonic() - start
@@ -18,24 +16,48 @@ fn measured(title: Str, make: fn() -> Plan) -> Plan {
   made
 }
 
+// The pieces from `first` on, with as many bytes as its parts have together.
+data Run { first: Int, bytes: List<u8> }
+
+fn joined(a: Run, b: Run) -> Run { Run { first: a.first, bytes: a.bytes + b.bytes } }
+
+// These costs reward, ignore or punish a long left side, a long right side and a late start, so
+// their groupings lean each way, or are balanced. All the descriptions come to 200 KB, and keeping
+// one for each step can take 200 MB.
+fn check_every_shape() {
+  runs = List.filled_by(2000, first => Run { first, bytes: List.filled(100, u8(0)) })
+  for left in -1..=1 {
+    for right in -1..=1 {
+      for start in -1..=1 {
+        _ = measured("weights {left}, {right} and {start}", 40, () => {
+          plan(runs, (a, b) => left * a.bytes.size + right * b.bytes.size + start * a.first, joined)
+        })
+      }
+    }
+  }
+}
+
 fn key_lists(count: Size) -> List<List<Int>> { List.filled_by(count, key => [key]) }
 fn merged(a: List<Int>, b: List<Int>) -> List<Int> { (a + b).sorted() }
 
 fn main() {
-  lopsided = measured("20,000 lists", () => plan(key_lists(20_000), (a, _) => a.size, merged))
+  check_every_shape()
+
+  lopsided = measured("20,000 lists", 250, () => plan(key_lists(20_000), (a, _) => a.size, merged))
   if lopsided.cost != 19_999 { panic("a fold from the right is the cheapest") }
 
-  lists = measured("40,000 lists", () => plan(key_lists(40_000), (a, b) => a.size + b.size, merged))
+  lists =
+    measured("40,000 lists", 250, () => plan(key_lists(40_000), (a, b) => a.size + b.size, merged))
   if lists.cost != 614_464 or lists.most_held() > 16 { panic("the plan of lists changed") }
 
-  sets = measured("10,000 sets", () => {
+  sets = measured("10,000 sets", 250, () => {
     keys = List.filled_by(10_000, key => Set.of([key]))
     plan_inexact(keys, (a, b) => a.size + b.size, (a, b) => a.union(b))
   })
 
   if sets.cost != 133_616 { panic("the plan of sets changed") }
 
-  texts = measured("40,000 texts", () => {
+  texts = measured("40,000 texts", 250, () => {
     plan(List.filled_by(40_000, at => at.zero_pad(10)), (a, b) => a.size + b.size, (a, b) => a + b)
   })
 
