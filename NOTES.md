@@ -32,6 +32,9 @@
     gives the same answer. It costs what its steps add up to at the new sizes.
 11. Merging as README.md shows loses no line, and never changes or removes a file that was there
     before the call, whatever its name.
+12. When a description is no larger than its parts together, the memory for a shortcut for many
+    pieces doesn't grow with the square of their number. A list within the limit gets the full
+    search, whose memory does, even if its plan is then called a shortcut.
 
 ## Other rules
 - Combining the two smallest first is exact, and isn't a shortcut. A plan's `method` still names it.

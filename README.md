@@ -58,7 +58,9 @@ two million. So cap such a cost, as in `x.checked_mul(y) else Int.max_value()`.
 than folding from the left, and for a chain of matrices it costs at most twice the least.
 - **There are more than `search_limit` pieces.** The full search takes cubic time and quadratic
   memory: 0.1 to 0.3 s for 500 matrices. The shortcut takes about 2 s for a million pieces, and
-  `plan_in_any_order` about 0.1 s.
+  `plan_in_any_order` about 0.1 s. Descriptions that grow, such as Lists of keys, take longer. If
+  none is larger than its parts together, the shortcut's memory grows at most as n log n: 40,000
+  Lists of one key take about 4 s and under 50 MB.
 - **A run of pieces gets different descriptions in different groupings,** as can happen with
   estimates that are rounded.
 
@@ -280,5 +282,6 @@ To see if a plan is still exact, `with_sizes` makes a fresh one, which gets the 
   no more of its own on the disk than `most_held()`. The compiler checks that it only writes by
   `io.save_new`, which replaces nothing.
 - That planning, `with_sizes` and running finish without a panic, on up to a million pieces with
-  small descriptions, such as sizes. The times above were measured with those, and no test enforces
-  them. Descriptions that grow, such as Lists of keys, can take far more time and memory.
+  small descriptions, such as sizes. No test enforces the times above.
+- The memory that a shortcut for many pieces takes when descriptions grow, on up to 40,000 pieces.
+  The full search can take far more time and memory with those.

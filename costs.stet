@@ -58,14 +58,18 @@ pub fn total_cost<D: Owned + Copy>(
   claim fit_in(steps, descriptions.size)
     and result == predicted_cost(steps, descriptions, cost, describe)
 
-  var slots = copy descriptions, total: i128 = 0
+  var slots = descriptions.map(description => some(description)), total: i128 = 0
   for at, step in steps {
     invariant every slot in 0..descriptions.size {
-      identical(slots[slot], description_in(steps[..at], slot, descriptions, describe))
+      slots[slot] is none
+        or identical(slots[slot], some(description_in(steps[..at], slot, descriptions, describe)))
     }
 
-    total += cost(slots[step.left], slots[step.right])
-    slots[step.left] = describe(slots[step.left], slots[step.right])
+    // Descriptions may grow, so keeping those that are used up could take quadratic memory.
+    left = slots[step.left].take() else panic("a step's left slot is empty")
+    right = slots[step.right].take() else panic("a step's right slot is empty")
+    total += cost(left, right)
+    slots[step.left] = describe(left, right)
   }
 
   total

@@ -77,19 +77,47 @@ fn cheapest_cut<D: Owned + Copy, C: Plain + Ordered>(
 ) -> Size {
   require descriptions.size >= 2
 
-  var suffixes = copy descriptions
-  for at in reverse 1..descriptions.size - 1 {
-    suffixes[at] = describe(descriptions[at], suffixes[at + 1])
-  }
-
-  var prefix = descriptions[0], best = 1, least = cost(descriptions[0], suffixes[1])
+  last = descriptions.size - 1
+  var kept: List<Suffix<D>> = [Suffix { start: last, description: descriptions[last] }]
+  var prefix = descriptions[0], best = 1
+  var least = cost(prefix, take_suffix(edit kept, 1, descriptions, describe))
   for cut in 2..descriptions.size {
     prefix = describe(prefix, descriptions[cut - 1])
-    here = cost(prefix, suffixes[cut])
+    here = cost(prefix, take_suffix(edit kept, cut, descriptions, describe))
     if here < least { (best, least) = (cut, here) }
   }
 
   best
+}
+
+// The description of all the pieces from `start` on, folded from the right.
+type Suffix<D: Owned> { start: Size, description: D }
+
+// More would save calls of `describe`, and take more memory.
+const suffixes_per_walk = 32
+
+// Returns the description of the suffix at `start`, which has to go up with each call. `kept` has
+// some of the suffixes that are still to come, shortest first.
+//
+// Suffixes are made from the right but needed from the left, and keeping them all takes quadratic
+// memory if descriptions grow. So a walk from the nearest one keeps just a few, evenly spaced, and
+// later walks fill the gaps. Of a million, at most 128 are kept, and each is made up to 4 times.
+fn take_suffix<D: Owned + Copy>(
+  edit kept: List<Suffix<D>>,
+  start: Size,
+  descriptions: [D],
+  describe: pure fn(D, D) -> D,
+) -> D {
+  var suffix = kept.pop() else panic("the last piece is kept until it's asked for")
+  nearest = suffix.start
+  gap = (nearest - start).ceil_div(suffixes_per_walk)
+  for at in reverse start..nearest {
+    longer = Suffix { start: at, description: describe(descriptions[at], suffix.description) }
+    if (nearest - suffix.start) % gap == 0 { kept.push(suffix) }
+    suffix = longer
+  }
+
+  suffix.description
 }
 
 // An offer to join the neighbors left..right and right..end. It's stale once either has changed.
@@ -107,8 +135,10 @@ fn cheapest_pairs_first<D: Owned + Copy, C: Plain + Ordered>(
 ) -> List<Step> {
   count = descriptions.size
 
-  // Slot i holds the pieces i..ends[i], and the run before it is in slot previous[i].
-  var slots = copy descriptions, ends = List.filled_by(count, slot => slot + 1)
+  // Slot i holds the pieces i..ends[i], and the run before it is in slot previous[i]. A slot
+  // is emptied once it's used up, for the same reason as in `total_cost`.
+  var slots = descriptions.map(description => some(description))
+  var ends = List.filled_by(count, slot => slot + 1)
   var previous = List.filled_by(count, slot => slot - 1)
   var offers = Heap<Offer<C>>(), steps = List<Step>()
   for left in 0..count - 1 { offers.push(offer_at(left, slots, ends, cost), is_cheaper) }
@@ -116,7 +146,8 @@ fn cheapest_pairs_first<D: Owned + Copy, C: Plain + Ordered>(
     if ends[left] != right or ends[right] != end { continue }
 
     steps.push(Step { left, right })
-    slots[left] = describe(slots[left], slots[right])
+    slots[left] = describe(held_in(slots, left), held_in(slots, right))
+    slots[right] = none
     ends[left] = end
     ends[right] = right
     if left > 0 {
@@ -134,10 +165,12 @@ fn cheapest_pairs_first<D: Owned + Copy, C: Plain + Ordered>(
 
 fn offer_at<D, C: Plain>(
   left: Size,
-  slots: [D],
+  slots: [D?],
   ends: [Int],
   cost: pure fn(D, D) -> C,
 ) -> Offer<C> {
   right = ends[left]
-  Offer { cost: cost(slots[left], slots[right]), left, right, end: ends[right] }
+  Offer { cost: cost(held_in(slots, left), held_in(slots, right)), left, right, end: ends[right] }
 }
+
+fn held_in<D>(slots: [D?], slot: Int) -> read D { slots[slot] else panic("the slot is empty") }
