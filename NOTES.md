@@ -1,12 +1,5 @@
 # Notes
 
-## Open questions about the spec
-- Should new sizes be able to change a plan's label? `with_sizes` was asked to change only the
-  costs, but they can make another plan better, and rule 3 then forbids saying "exact". The rule
-  wins on just those sizes: `is_exact()` is false, and the plan prints "(shortcut)", as any plan
-  that isn't exact does. For example, `(0 (1 2) 3)` at width 3 costs 20 for the sizes 1, 8, 1 and 1,
-  where `(0 1 (2 3))` costs 13. Finding that out takes about as long as planning again.
-
 ## Rules that must always hold
 1. With an associative function, running a plan gives what folding from the left gives. For a plan
    in any order, the function has to be commutative too. For a wide plan, whose steps take many
@@ -15,6 +8,7 @@
 3. No grouping costs less than a plan that says it's exact, whatever I use as a description and
    whatever my predictions read of it. For a wide plan, that's any plan that its call allows, and of
    those that cost the same, none has fewer steps. After `with_sizes`, that's at the new sizes.
+   Nothing that I can read from a plan calls it exact unless its `is_exact()` does.
 4. A plan that was made by a shortcut says so, and a shortcut is only taken when the list is over
    the limit, when its descriptions depend on the grouping, or when the full search was made but
    their equality can't be relied on. That last reason is given just by `plan_inexact`, whenever
@@ -47,8 +41,7 @@
 - Wide plans add no `Method`, since a caller's `match` would stop building. An exact one in order
   says `:full_search`, even if all its pieces fit in one step and there was nothing to search.
 - `with_sizes` keeps `method`, which says how the steps were chosen and whether they may reorder
-  the pieces. So `method.is_exact` is about the sizes that were planned for, and only the plan's own
-  `is_exact()` is about the new ones.
+  the pieces. New sizes may change the plan's label, but nothing else apart from its costs.
 - A plan that lost its exactness gets it back with sizes for which it's the best again. One that was
   made by a shortcut stays a shortcut, even if nothing beats it.
 - The predictions are called many times, also for groupings that aren't chosen, so they have to be

@@ -180,7 +180,7 @@ the first negative one.
 - **A plan that was made exactly says so just when it's still the best.** If another that its call
   allows costs less at the new sizes, or the same in fewer steps, `is_exact()` is false,
   `is_no_longer_exact` is true, and it prints as a shortcut. Other sizes can make it exact again.
-  Ask `is_exact()`, and not `method`, which only says how the steps were first chosen.
+  Its `method` only says how the steps were first chosen.
 - **A shortcut stays a shortcut.** The limits above on its cost are for the sizes that it was
   planned for, and needn't hold at the new ones.
 - **A million pieces take under a second.** But an exact plan is compared with a new one, which
@@ -268,6 +268,8 @@ To see if a plan is still exact, `with_sizes` makes a fresh one, which gets the 
 - That the full search keeps the fold from the left if nothing beats it.
 - That the predictions are only asked about neighbors, with the left one first.
 - The text of `grouping()` and of a printed plan, including its "(exact)" or "(shortcut)".
+- That no other field or function of a wide plan, or of its method, calls it exact when
+  `is_exact()` doesn't.
 - The numbers in a failure, apart from those in a `WrongPieceCount` from `with_sizes`, which are
   proved.
 - That a shortcut from `plan_wide` costs no more than working in passes, or than the plan from

@@ -24,14 +24,22 @@ pub const default_search_limit = 500
 // starts out holding piece i, and the answer ends up in slot 0.
 pub type Step = steps.Step
 
-// How a plan was made. Only :smallest_first, from the calls for any order, may reorder the pieces.
-// `is_exact` is about the sizes that were planned for, so after `with_sizes`, ask the plan itself.
-pub table Method                    | is_exact: Bool {
-  full_search                       | true
-  smallest_first                    | true
-  shortcut_for_many_pieces          | false
-  shortcut_for_varying_descriptions | false
-  shortcut_for_unreliable_equality  | false
+// How a plan's steps were chosen. Only :smallest_first, from the calls for any order, may reorder
+// the pieces. To learn whether a plan is exact, ask the plan.
+pub type Method =
+  | full_search
+  | smallest_first
+  | shortcut_for_many_pieces
+  | shortcut_for_varying_descriptions
+  | shortcut_for_unreliable_equality
+
+// This is private because new sizes can beat a plan that was the best when it was made.
+table finds_the_best(method: Method) -> Bool {
+  :full_search                       => true
+  :smallest_first                    => true
+  :shortcut_for_many_pieces          => false
+  :shortcut_for_varying_descriptions => false
+  :shortcut_for_unreliable_equality  => false
 }
 
 pub type Plan {
@@ -233,7 +241,7 @@ pub fn Plan.run<T, E>(self, take pieces: List<T>, combine: fn(take T, take T) ->
 }
 
 // Whether no other grouping can cost less. It's false for a plan that was made by a shortcut.
-pub fn Plan.is_exact(self) -> Bool { @method.is_exact }
+pub fn Plan.is_exact(self) -> Bool { finds_the_best(@method) }
 
 // The most results that exist at once during a run. That counts the one being made, and the
 // answer, but not the pieces.
@@ -263,7 +271,7 @@ pub type WidePlan {
   // The sum of the steps' costs.
   pub readonly cost: i128,
   pub readonly method: Method,
-  // The method was exact, but another plan is better for the sizes that `with_sizes` gave this one.
+  // It was made exactly, but another plan is better for the sizes that `with_sizes` gave it.
   pub readonly is_no_longer_exact: Bool = false,
 }
   claim @width >= 2 and wide_steps.are_within(@steps, @width)
@@ -410,7 +418,7 @@ pub fn WidePlan.with_sizes(self, sizes: [Int]) -> WidePlan fails WrongPieceCount
   // way in which they change what it says.
   claim if succeeds {
     result.is_exact()
-      == (@method.is_exact
+      == (finds_the_best(@method)
         and wide_laws.none_is_better(result.cost, result.steps.size, sizes, @width, @order()))
   }
 
@@ -425,7 +433,8 @@ pub fn WidePlan.with_sizes(self, sizes: [Int]) -> WidePlan fails WrongPieceCount
   proof wide_steps.same_inputs_make_same_pairs(priced, @steps)
   proof if @piece_count > 0 { wide_costs.steps_make_a_tree(priced, sizes, @width) }
 
-  is_no_longer_exact = @method.is_exact and (cost, priced.size) != @least_cost_and_steps(sizes)
+  is_no_longer_exact =
+    finds_the_best(@method) and (cost, priced.size) != @least_cost_and_steps(sizes)
   WidePlan {
     piece_count: @piece_count,
     width: @width,
@@ -476,7 +485,7 @@ pub fn WidePlan.run<T, E>(self, take pieces: List<T>, combine: fn(take List<T>) 
 
 // Whether no other plan that its call allows can cost less. It's false for a shortcut, and for a
 // plan that another beats at its new sizes.
-pub fn WidePlan.is_exact(self) -> Bool { @method.is_exact and not @is_no_longer_exact }
+pub fn WidePlan.is_exact(self) -> Bool { finds_the_best(@method) and not @is_no_longer_exact }
 
 // The most results that exist at once during a run, counted as for a Plan.
 pub fn WidePlan.most_held(self) -> Int { wide_schedule.most_held(@steps, @piece_count) }

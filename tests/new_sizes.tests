@@ -95,6 +95,12 @@ test "nor while another costs the same in fewer steps" {
   expect effort_of(tied) == (0, 3) and not tied.is_exact()
 }
 
+test "a beaten plan still says how its steps were chosen" {
+  beaten = plan_wide([8, 1, 2, 4], 3).with_sizes([1, 8, 1, 1])
+  expect beaten.method == :full_search and beaten.method.name == "full_search"
+  expect "{beaten.with_sizes([8, 1, 2, 4])}" == "(0 (1 2) 3) costs 18 (exact)"
+}
+
 test "a plan that only ties with a new one is still exact" {
   tied = by_either_call([9, 1, 1], 2).with_sizes([1, 1, 1])
   expect plan_wide([1, 1, 1], 2).grouping() == "((0 1) 2)"
