@@ -105,6 +105,11 @@ fn main() {
   }
 
   ones = List.filled(1_000_000, 1)
+  for (width, cost, step_count) in [(256, 2_938_129, 3922), (100, 3_000_000, 10_101)] {
+    plan = in_order("a million of size 1", false, ones, width)
+    if plan.cost != cost or plan.steps.size != step_count { panic("the shortcut is a poor one") }
+  }
+
   for plan in [foldplan.plan_wide(ones, 100), foldplan.plan_wide_in_any_order(ones, 100)] {
     tripled = updated(plan, List.filled(1_000_000, 3))
     if tripled.cost != 9_000_000 { panic("each of three passes costs 3,000,000") }

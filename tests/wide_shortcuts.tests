@@ -2,8 +2,8 @@ import foldplan { plan, plan_wide }
 import random
 import ./models { add }
 import ./wide_models {
-  cost_in_passes, expect_run_follows_steps, expect_sound, fewest_held_by_any_order, mixed_sizes,
-  total_of,
+  Effort, cost_in_passes, effort_of, expect_run_follows_steps, expect_sound,
+  fewest_held_by_any_order, mixed_sizes, total_of,
 }
 
 test "a list gets a shortcut only if it's over both the limit and the width" {
@@ -75,4 +75,28 @@ test "no other order of a shortcut's steps holds fewer results" (seed: u32) {
   count = rng.below(20)
   quick = plan_wide(mixed_sizes(edit rng, count), 2 + rng.below(3), search_limit: 0)
   expect quick.most_held() == fewest_held_by_any_order(quick.steps)
+}
+
+test "a shortcut may combine just the smallest stretch before its full passes" {
+  expect "{plan_wide([5, 3, 3, 5, 2, 5], 4, search_limit: 0)}"
+    == "(0 1 (2 3 4) 5) costs 33 (shortcut)"
+
+  // Here that would cost 30.
+  expect "{plan_wide([5, 5, 1, 1, 1, 1, 1, 5], 4, search_limit: 0)}"
+    == "(0 1 ((2 3) 4 5 6) 7) costs 27 (shortcut)"
+}
+
+fn shortcut_effort(sizes: [Int], width: Int) -> Effort {
+  quick = plan_wide(sizes, width)
+  expect quick.method == :shortcut_for_many_pieces and not quick.is_exact()
+  effort_of(quick)
+}
+
+test "an ordinary merge of 501 pieces takes few steps" {
+  expect shortcut_effort(List.filled(501, 1), 16) == (1264, 34)
+  expect shortcut_effort(List.filled(501, 1), 250) == (754, 3)
+
+  rising = List.filled_by(501, at => at + 1)
+  expect shortcut_effort(rising, 250) <= (157_882, 3)
+  expect shortcut_effort(rising.reversed(), 250) <= (157_882, 3)
 }
