@@ -120,6 +120,35 @@ pub fn cost_in_passes(sizes: [Int], width: Int) -> i128 {
   cost
 }
 
+// A short first pass, over any one stretch, leaves a power of the width. Full passes do the rest.
+pub fn effort_after_short_pass(sizes: [Int], width: Int) -> Effort {
+  require sizes.size > width
+
+  var power = 1
+  while power * width < sizes.size { power *= width }
+
+  // The shortest stretch whose batches leave that many has the fewest steps.
+  var length = 2
+  while sizes.size - length + length.ceil_div(width) > power { length += 1 }
+
+  efforts = List.filled_by(sizes.size - length + 1, start => {
+    batches = sizes[start..start + length].chunks(width).map(batch => batch.map(i128).sum())
+    var piles = sizes[..start].map(i128) + batches + sizes[start + length..].map(i128)
+    expect piles.size == power
+
+    var cost = batches.sum(), steps = Int(batches.size)
+    while piles.size > 1 {
+      piles = piles.chunks(width).map(batch => batch.sum())
+      cost += piles.sum()
+      steps += piles.size
+    }
+
+    (cost, steps)
+  })
+
+  efforts.min() else panic("there's a stretch")
+}
+
 // Tries every order in which the steps could run.
 pub fn fewest_held_by_any_order(steps: [WideStep]) -> Int {
   var known = Map<Int, Int>()

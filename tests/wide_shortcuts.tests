@@ -2,8 +2,8 @@ import foldplan { plan, plan_wide }
 import random
 import ./models { add }
 import ./wide_models {
-  Effort, cost_in_passes, effort_of, expect_run_follows_steps, expect_sound,
-  fewest_held_by_any_order, mixed_sizes, total_of,
+  Effort, cost_in_passes, effort_after_short_pass, effort_of, expect_run_follows_steps,
+  expect_sound, fewest_held_by_any_order, mixed_sizes, total_of,
 }
 
 test "a list gets a shortcut only if it's over both the limit and the width" {
@@ -35,6 +35,9 @@ fn expect_no_dearer(sizes: [Int], width: Int) {
   expect_sound(quick, sizes, width)
   expect quick.is_exact() == (sizes.size <= width)
   expect quick.cost <= cost_in_passes(sizes, width)
+  if sizes.size > width {
+    expect effort_of(quick) <= effort_after_short_pass(sizes, width)
+  }
 
   // The sum can't be a prediction if it overflows.
   if total_of(sizes) <= Int.max_value() {
@@ -42,7 +45,7 @@ fn expect_no_dearer(sizes: [Int], width: Int) {
   }
 }
 
-test "a shortcut costs no more than passes, or a plan of pairs" (seed: u32) {
+test "a shortcut costs no more than either kind of passes, or a plan of pairs" (seed: u32) {
   var rng = random.new(seed)
   count = rng.below(200)
   sizes = mixed_sizes(edit rng, count)
@@ -53,6 +56,13 @@ test "a shortcut costs no more than passes, or a plan of pairs" (seed: u32) {
 
 test "nor when sizes tie or are zero" {
   expect_no_dearer(List.filled_by(6, _ => each(0, 2, 3)), each(2, 3))
+}
+
+// Equal pieces, and empty ones, show any step that's wasted.
+test "a shortcut for equal pieces is as good as an exact plan" {
+  sizes = List.filled(each(3..=40), each(0, 1))
+  width = each(2..=6)
+  expect effort_of(plan_wide(sizes, width, search_limit: 0)) == effort_of(plan_wide(sizes, width))
 }
 
 test "sizes that add up to more than an Int get the same grouping as small ones" (seed: u32) {
