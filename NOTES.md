@@ -20,8 +20,9 @@
 7. No plan from `plan` or `plan_inexact` is predicted to cost more than folding from the left.
 8. A wide plan never gives my function more inputs than the width, or fewer than two.
 9. A shortcut from `plan_wide` never costs more than working in passes, or than what `plan` gives
-   for the same sizes and limit with the sum as both predictions. That's at the sizes that
-   `plan_wide` was given.
+   for the same sizes and limit with the sum as both predictions. Nor does it cost more than the
+   plan with a short first pass that README.md describes, or the same in more steps. That's at the
+   sizes that `plan_wide` was given.
 10. A plan from `with_sizes` has the same steps in the same order, so a run makes the same calls and
     gives the same answer. It costs what its steps add up to at the new sizes.
 11. Merging as README.md shows loses no line, and never changes or removes a file that was there
@@ -38,6 +39,9 @@
   fold from the left if nothing beats it.
 - A predicted cost may be zero or negative. The calls that take sizes refuse a negative one, since
   their methods would no longer be the cheapest. A width below two is refused before that.
+- A wide shortcut is the cheapest of its three plans, and then the one with the fewest steps. If that
+  ties too, it prefers plain passes, and then the widened plan from `plan`. Of stretches with the
+  same total size, a short first pass takes the leftmost.
 - Wide plans add no `Method`, since a caller's `match` would stop building. An exact one in order
   says `:full_search`, even if all its pieces fit in one step and there was nothing to search.
 - `with_sizes` keeps `method`, which says how the steps were chosen and whether they may reorder

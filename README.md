@@ -149,11 +149,19 @@ Both calls return a `WidePlan`. They fail with `WidthTooSmall` for a width below
 with `NegativeSize` for the first negative size. Of the plans that cost the least, an exact one has
 the fewest steps.
 
-A shortcut from `plan_wide` never costs more than what `plan` gives for the same sizes and limit,
-with the sum as both predictions. Nor does it cost more than working in passes, each of which
-combines batches of `width` from the left. It takes about 2 s for a million pieces, and a plan in
-any order 0.2 s at most. The full search takes under a second for 500 pieces at any width. Its time
-is cubic and its memory quadratic, and both grow with the logarithm of the width.
+A shortcut from `plan_wide` can cost more, and hold more results, than an exact plan. But it never
+costs more than any of these:
+- What `plan` gives for the same sizes and limit, with the sum as both predictions.
+- Working in passes, each of which combines batches of `width` from the left.
+- Making a short pass first. Take the largest power of the width that's below the number of pieces.
+  The first pass leaves exactly that many pieces and results, in as few steps as it can. It combines
+  one unbroken stretch of pieces, in batches of at most the width, and of the stretches of that
+  length it takes one with the smallest total size. Full passes then finish the job. A shortcut that
+  costs the same as this plan has no more steps.
+
+The shortcut takes about 2 s for a million pieces, and a plan in any order 0.2 s at most. The full
+search takes under a second for 500 pieces at any width. Its time is cubic and its memory quadratic,
+and both grow with the logarithm of the width.
 
 ### Bringing the costs up to date
 If you planned from estimates, `with_sizes` gives the costs of the same steps at the real sizes. The
@@ -272,8 +280,7 @@ To see if a plan is still exact, `with_sizes` makes a fresh one, which gets the 
   `is_exact()` doesn't.
 - The numbers in a failure, apart from those in a `WrongPieceCount` from `with_sizes`, which are
   proved.
-- That a shortcut from `plan_wide` costs no more than working in passes, or than the plan from
-  `plan`.
+- The three limits on what a shortcut from `plan_wide` costs, and the one on its steps.
 - That no other order of a wide plan's steps holds fewer results, against trying every order on
   plans of up to about 20 steps, and that `most_held()` counts them.
 - That a wide run calls your function once for each step, in the plan's order and with the inputs as

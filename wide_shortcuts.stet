@@ -8,14 +8,18 @@ import ./wide_steps { Inputs }
 
 pub data Guess { steps: List<Inputs>, cost: i128 }
 
-// Returns the cheaper of working in passes, which suits pieces of about the same size, and the
+// Returns the best of two ways to work in passes, which suit pieces of about the same size, and the
 // shortcut that `plan` takes, with its steps widened.
 pub fn best_guess(sizes: [Int], width: Int) -> Guess {
   require sizes.size > width >= 2
 
-  passes = guess_of(in_passes(sizes.size, width), sizes)
-  wide = guess_of(widened(best_pairs(sizes), sizes, width), sizes)
-  if wide.cost < passes.cost { wide } else { passes }
+  var best = guess_of(in_passes(slots_in(0, sizes.size), width), sizes)
+  best = better_of(best, guess_of(widened(best_pairs(sizes), sizes, width), sizes))
+  better_of(best, guess_of(short_pass_first(sizes, width), sizes))
+}
+
+fn better_of(take first: Guess, take second: Guess) -> Guess {
+  if (second.cost, second.steps.size) < (first.cost, first.steps.size) { second } else { first }
 }
 
 fn guess_of(take steps: List<Inputs>, sizes: [Int]) -> Guess {
@@ -23,20 +27,55 @@ fn guess_of(take steps: List<Inputs>, sizes: [Int]) -> Guess {
   Guess { steps, cost }
 }
 
-// Each pass combines batches of `width` from the left, and carries over a batch of one.
-fn in_passes(count: Size, width: Int) -> List<Inputs> {
-  var slots = List.filled_by(count, slot => Size(slot)), steps = List<Inputs>()
-  while slots.size > 1 {
-    var results = List<Size>()
-    for batch in slots.chunks(width) {
-      if batch.size > 1 { steps.push(copy batch) }
-      results.push(batch[0])
-    }
+fn slots_in(start: Size, end: Size) -> List<Size> {
+  List.filled_by(end - start, at => Size(start + at))
+}
 
-    slots = results
+// Adds steps that combine batches of `width` from the left, and returns the slots that are still
+// full. A batch of one is carried over.
+fn make_pass(slots: [Size], width: Int, edit steps: List<Inputs>) -> List<Size> {
+  var results = List<Size>()
+  for batch in slots.chunks(width) {
+    if batch.size > 1 { steps.push(copy batch) }
+    results.push(batch[0])
   }
 
+  results
+}
+
+fn in_passes(take slots: List<Size>, width: Int) -> List<Inputs> {
+  var steps = List<Inputs>()
+  while slots.size > 1 { slots = make_pass(slots, width, edit steps) }
   steps
+}
+
+// A first pass combines just enough pieces to leave a power of the width, so that every later step
+// is full. Those pieces are copied once more than the rest, so it takes the smallest stretch.
+fn short_pass_first(sizes: [Int], width: Int) -> List<Inputs> {
+  count = sizes.size
+  var power = 1
+  while power < count.ceil_div(width) { power *= width }
+
+  // A step leaves one result in place of up to `width` pieces.
+  excess = count - power
+  length = excess + excess.ceil_div(width - 1)
+  start = smallest_stretch(sizes, length)
+
+  var steps = List<Inputs>()
+  results = make_pass(slots_in(start, start + length), width, edit steps)
+  steps + in_passes(slots_in(0, start) + results + slots_in(start + length, count), width)
+}
+
+// Returns where the first stretch of this many pieces with the smallest total size starts.
+fn smallest_stretch(sizes: [Int], length: Size) -> Size {
+  var total = sizes[..length].sum(size => i128(size))
+  var best = 0, least = total
+  for start in 1..=sizes.size - length {
+    total += i128(sizes[start + length - 1]) - sizes[start - 1]
+    if total < least { (best, least) = (start, total) }
+  }
+
+  best
 }
 
 // The grouping that `plan` gives a long list, with the sum as both predictions.

@@ -110,3 +110,8 @@ test "an ordinary merge of 501 pieces takes few steps" {
   expect shortcut_effort(rising, 250) <= (157_882, 3)
   expect shortcut_effort(rising.reversed(), 250) <= (157_882, 3)
 }
+
+test "a short first pass is only chosen if it's better" {
+  // ((0 1) 2 3) costs the same, in as many steps.
+  expect "{plan_wide([0, 0, 0, 1], 3, search_limit: 0)}" == "((0 1 2) 3) costs 1 (shortcut)"
+}
