@@ -1,5 +1,15 @@
-// Plans long lists whose descriptions grow as they're combined, and checks the memory that it
-// takes.
+#!/bin/sh
+# Plans long lists whose descriptions grow as they're combined, and checks the memory that it takes.
+#
+# The program is kept out of the package's own files. `stet prove` would try the package's claims
+# for its predictions, which it can't show to return, as a list may outgrow the largest size.
+set -eu
+
+mkdir -p tmp
+folder=$(mktemp -d tmp/growing_XXXXXX)
+trap 'rm -rf "$folder"' EXIT
+
+cat > "$folder/main.stet" <<'END'
 import foldplan { Plan, plan, plan_inexact }
 import unix
 
@@ -63,3 +73,7 @@ fn main() {
 
   if texts.cost != 6_144_640 { panic("the plan of texts changed") }
 }
+END
+
+stet build "$folder/main.stet" -o "$folder/main"
+"$folder/main"
