@@ -67,6 +67,8 @@ pub fn cheapest_wide(sizes: [Int], width: Int) -> WideFound {
   spec var progress = Progress {}
   while pieces.size + results.size > 1 {
     invariant progress.made.size == found.steps.size and found.cost == progress.made.sum()
+
+    // The first queue has the pieces that no step has used yet.
     invariant is_queue_of(pieces.items(), rising[progress.pieces_used..])
 
     // The second queue has the results that no step has used yet.
