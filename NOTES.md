@@ -39,9 +39,9 @@
   fold from the left if nothing beats it.
 - A predicted cost may be zero or negative. The calls that take sizes refuse a negative one, since
   their methods would no longer be the cheapest. A width below two is refused before that.
-- A wide shortcut is the cheapest of its three plans, and then the one with the fewest steps. If that
-  ties too, it prefers plain passes, and then the widened plan from `plan`. Of stretches with the
-  same total size, a short first pass takes the leftmost.
+- A wide shortcut is the cheapest of its three plans, and then the one with the fewest steps. If
+  that ties too, it prefers plain passes, and then the widened plan from `plan`. Of stretches with
+  the same total size, a short first pass takes the leftmost.
 - Wide plans add no `Method`, since a caller's `match` would stop building. An exact one in order
   says `:full_search`, even if all its pieces fit in one step and there was nothing to search.
 - `with_sizes` keeps `method`, which says how the steps were chosen and whether they may reorder
