@@ -27,6 +27,23 @@ test "merging one file gives its lines, and merging none gives nothing" {
   expect merge_files([], 2, "scratch") is none
 }
 
+test "a file may be empty, or lack its last line end" {
+  io.save("scratch/unended", "c\nz")
+  io.save("scratch/empty", "")
+  output = merged(["scratch/unended", "scratch/empty", one_line_file("a")], 2)
+  expect io.read_text(output) == "a\nc\nz\n"
+}
+
+test "a merge with a missing file, or a width of 1, fails and leaves the folder as it was" {
+  (a, b) = (one_line_file("a"), one_line_file("b"))
+  before = copy Fs.files
+  expect merged([a, b, "scratch/missing"], 2) fails io.Error { reason: :missing, .. }
+  expect Fs.files == before
+
+  expect merged([a, b], 1) fails foldplan.WidthTooSmall { width: 1 }
+  expect Fs.files == before
+}
+
 test "a result can be merged again in the same folder" {
   (a, b, c, d) = (one_line_file("a"), one_line_file("b"), one_line_file("c"), one_line_file("d"))
   first = merged([a, b], 2)

@@ -38,6 +38,12 @@ test "the wrong number of pieces is refused before anything is combined" {
   expect "{WrongPieceCount { planned: 3, given }}" == "the plan is for 3 pieces, but got {given}"
 }
 
+test "a plan for one piece refuses two, and speaks of 1 piece" {
+  var message = ""
+  _ = plan([7], add, add, search_limit: 0).run([7, 8], add) catch e { message = "{e}" }
+  expect message == "the plan is for 1 piece, but got 2"
+}
+
 data DiskFull {}
 
 test "a run stops at the first failure, and passes it on" {

@@ -18,6 +18,16 @@ test "the limit is 500 pieces unless the caller says otherwise" {
   expect default_search_limit == 500
 }
 
+test "the largest Size as the limit gives a long list an exact plan" {
+  best = plan(List.filled(501, 1), add, add, search_limit: Size.largest())
+  expect best.is_exact() and best.cost == 4498
+}
+
+test "a limit of 0 makes a shortcut of one piece, but not of none" {
+  expect "{plan([7], add, add, search_limit: 0)}" == "0 costs 0 (shortcut)"
+  expect plan(List<Int>(), add, add, search_limit: 0).is_exact()
+}
+
 test "a shortcut is a real grouping, at its real cost" (sizes: FewSizes) {
   quick = plan(sizes.map(Int), erratic, lossy, search_limit: 0)
   expect not quick.is_exact()

@@ -19,6 +19,11 @@ test "a list gets a shortcut only if it's over both the limit and the width" {
   expect not plan_wide(List.filled(501, 1), 2).is_exact()
 }
 
+test "the largest Size as the limit gives a long list an exact wide plan" {
+  best = plan_wide(List.filled(501, 1), 16, search_limit: Size.largest())
+  expect best.is_exact() and effort_of(best) == (1264, 34)
+}
+
 test "a thousand equal pieces are combined in passes" {
   quick = plan_wide(List.filled(1000, 1), 10)
   expect quick.method == :shortcut_for_many_pieces and quick.cost == 3000
