@@ -8,6 +8,7 @@ pub module
 
 import ./costs
 import ./laws
+import ./proposals { Proposal }
 import ./schedule
 import ./search
 import ./shortcuts
@@ -104,7 +105,7 @@ pub fn plan_inexact<D: Owned + Copy + Equal>(
   // A difference that `==` missed can mislead the search into doing worse than no plan at all.
   fold = shortcuts.left_fold(descriptions, cost, describe)
   if best.cost <= fold.cost { return best }
-  plan_of(fold.steps, fold.cost, method, descriptions, cost, describe)
+  plan_of(fold, method, descriptions, cost, describe)
 }
 
 // Finds the cheapest plan, in O(n log n) time, when a step costs the sum of its two sizes and its
@@ -168,11 +169,11 @@ pub fn plan_wide(sizes: [Int], width: Int, search_limit: Size = default_search_l
 
   if sizes.size > max(search_limit, width) {
     guess = wide_shortcuts.best_guess(sizes, width)
-    return wide_plan_of(guess.steps, guess.cost, :shortcut_for_many_pieces, sizes, width)
+    return wide_plan_of(guess, :shortcut_for_many_pieces, sizes, width)
   }
 
   found = wide_search.cheapest(sizes, width)
-  wide_plan_of(found.steps, found.cost, :full_search, sizes, width)
+  wide_plan_of(found, :full_search, sizes, width)
 }
 
 // Plans as `plan_wide` does, but in any order, and always exactly, in O(n log n) time. Calling this
@@ -197,5 +198,5 @@ pub fn plan_wide_in_any_order(sizes: [Int], width: Int) -> WidePlan
   check_width_and_sizes(width, sizes)
 
   found = smallest_first.cheapest_wide(sizes, width)
-  wide_plan_of(found.steps, found.cost, :smallest_first, sizes, width)
+  wide_plan_of(found, :smallest_first, sizes, width)
 }

@@ -16,29 +16,23 @@ fn plan_in_order<D: Owned + Copy + Equal>(
 
   if descriptions.size > search_limit {
     guess = shortcuts.best_guess(descriptions, cost, describe)
-    return plan_of(guess.steps, guess.cost, :shortcut_for_many_pieces, descriptions, cost, describe)
+    return plan_of(guess, :shortcut_for_many_pieces, descriptions, cost, describe)
   }
 
   found = search.cheapest(descriptions, cost, describe)
   if found.is_consistent {
-    return plan_of(found.steps, found.cost, if_agreed, descriptions, cost, describe)
+    return plan_of(found.proposal, if_agreed, descriptions, cost, describe)
   }
 
   guess = shortcuts.best_guess(descriptions, cost, describe)
-  (chosen, least) = if guess.cost < found.cost {
-    (guess.steps, guess.cost)
-  } else {
-    (found.steps, found.cost)
-  }
-
-  plan_of(chosen, least, :shortcut_for_varying_descriptions, descriptions, cost, describe)
+  chosen = if guess.cost < found.proposal.cost { guess } else { found.proposal }
+  plan_of(chosen, :shortcut_for_varying_descriptions, descriptions, cost, describe)
 }
 
 // Schedules the steps that a method proposes, and checks that they keep the order and cost what
 // the method said.
 fn plan_of<D: Owned + Copy>(
-  proposed: [Step],
-  proposed_cost: i128,
+  proposal: Proposal<Step>,
   method: Method,
   descriptions: [D],
   cost: pure fn(D, D) -> Int,
@@ -47,11 +41,11 @@ fn plan_of<D: Owned + Copy>(
   require method != :smallest_first
 
   piece_count = descriptions.size
-  ordered = schedule.fewest_held(proposed, piece_count)
+  ordered = schedule.fewest_held(proposal.steps, piece_count)
   if not steps.keeps_order(ordered, piece_count) { panic("the steps reorder the pieces") }
 
   total = costs.total_cost(ordered, descriptions, cost, describe)
-  if total != proposed_cost { panic("the steps don't cost what the method found") }
+  if total != proposal.cost { panic("the steps don't cost what the method found") }
 
   proof costs.steps_cost_as_a_grouping(ordered, descriptions, cost, describe)
   Plan { piece_count, steps: ordered, cost: total, method }
@@ -60,8 +54,7 @@ fn plan_of<D: Owned + Copy>(
 // Schedules the steps that a method proposes, and checks that they're allowed and cost what the
 // method said.
 fn wide_plan_of(
-  proposed: [wide_steps.Inputs],
-  proposed_cost: i128,
+  proposal: Proposal<wide_steps.Inputs>,
   method: Method,
   sizes: [Int],
   width: Int,
@@ -69,8 +62,8 @@ fn wide_plan_of(
   require width >= 2
 
   piece_count = sizes.size
-  ordered = wide_costs.priced(wide_schedule.fewest_held(proposed, piece_count), sizes)
-  if ordered.size != proposed.size { panic("the schedule lost or added a step") }
+  ordered = wide_costs.priced(wide_schedule.fewest_held(proposal.steps, piece_count), sizes)
+  if ordered.size != proposal.steps.size { panic("the schedule lost or added a step") }
   if not wide_steps.fit_width(ordered, width) { panic("a step is too wide or out of order") }
 
   pairs = wide_steps.split_into_pairs(ordered)
@@ -80,7 +73,7 @@ fn wide_plan_of(
   }
 
   total = wide_costs.total_cost(ordered)
-  if total != proposed_cost { panic("the steps don't cost what the method found") }
+  if total != proposal.cost { panic("the steps don't cost what the method found") }
 
   proof if piece_count > 0 { wide_costs.steps_make_a_tree(ordered, sizes, width) }
   WidePlan { piece_count, width, steps: ordered, cost: total, method }

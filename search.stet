@@ -4,6 +4,7 @@ import ./laws {
   Grouping, cost_of, description_of, descriptions_agree, equality_is_reliable, from_the_left,
   none_is_cheaper, piece_count,
 }
+import ./proposals { Proposal }
 import ./steps { Step }
 
 part proofs/search
@@ -14,18 +15,18 @@ type Best<D: Owned> { cost: i128, description: D, split: Size, is_consistent: Bo
 
 // `is_consistent` is false if `==` shows that the descriptions depend on the grouping. A dearer way
 // to combine a run might then have made a later step cheaper, and the search doesn't try those.
-pub data Found { steps: List<Step>, cost: i128, is_consistent: Bool }
+pub data Outcome { proposal: Proposal<Step>, is_consistent: Bool }
 
 // If `==` can miss a difference, the steps are still a grouping, but any other might be cheaper.
 pub fn cheapest<D: Owned + Copy + Equal>(
   descriptions: [D],
   cost: pure fn(D, D) -> Int,
   describe: pure fn(D, D) -> D,
-) -> Found {
+) -> Outcome {
   spec is_reliable = equality_is_reliable<D>()
 
   claim if is_reliable and result.is_consistent {
-    none_is_cheaper(result.cost, descriptions, cost, describe)
+    none_is_cheaper(result.proposal.cost, descriptions, cost, describe)
   }
 
   claim if is_reliable {
@@ -33,7 +34,9 @@ pub fn cheapest<D: Owned + Copy + Equal>(
   }
 
   count = descriptions.size
-  if count == 0 { return Found { steps: [], cost: 0, is_consistent: true } }
+  if count == 0 {
+    return Outcome { proposal: Proposal { steps: [], cost: 0 }, is_consistent: true }
+  }
 
   // rows[width][start] is for the pieces start..=start + width.
   var rows = List<List<Best<D>>>()
@@ -79,7 +82,8 @@ pub fn cheapest<D: Owned + Copy + Equal>(
     consistent_runs_agree(rows, descriptions, cost, describe)
   }
 
-  Found { steps: chosen_steps(rows), cost: rows[count - 1][0].cost, is_consistent }
+  proposal = Proposal { steps: chosen_steps(rows), cost: rows[count - 1][0].cost }
+  Outcome { proposal, is_consistent }
 }
 
 // Tries each last step for the run at `start` that is one piece longer than those in the last row.

@@ -2,25 +2,24 @@
 
 import ./costs { is_left_fold, left_fold_is_unplanned, total_cost }
 import ./laws { unplanned_cost }
+import ./proposals { Proposal }
 import ./steps { Step }
-
-pub data Guess { steps: List<Step>, cost: i128 }
 
 // Returns the cheapest of a few groupings. One is the fold from the left, so it never costs more.
 pub fn best_guess<D: Owned + Copy>(
   descriptions: [D],
   cost: pure fn(D, D) -> Int,
   describe: pure fn(D, D) -> D,
-) -> Guess {
+) -> Proposal<Step> {
   claim result.cost <= unplanned_cost(descriptions, cost, describe)
 
-  if descriptions.size < 2 { return Guess { steps: [], cost: 0 } }
+  if descriptions.size < 2 { return Proposal { steps: [], cost: 0 } }
 
   var guesses = all_guesses(descriptions, cost, describe)
   totals = guesses.map(guess => total_cost(guess, descriptions, cost, describe))
   proof left_fold_is_unplanned(guesses[0], descriptions, cost, describe)
   best = totals.find_min_by(total => total) else panic("there are four guesses")
-  Guess { steps: guesses.swap_remove(best), cost: totals[best] }
+  Proposal { steps: guesses.swap_remove(best), cost: totals[best] }
 }
 
 // Returns the groupings that `best_guess` chooses from. It only compares costs, so they can be of a
@@ -46,7 +45,7 @@ pub fn left_fold<D: Owned + Copy>(
   descriptions: [D],
   cost: pure fn(D, D) -> Int,
   describe: pure fn(D, D) -> D,
-) -> Guess {
+) -> Proposal<Step> {
   claim result.cost == unplanned_cost(descriptions, cost, describe)
 
   steps = fold_outward(0, descriptions.size)
@@ -55,7 +54,7 @@ pub fn left_fold<D: Owned + Copy>(
     left_fold_is_unplanned(steps, descriptions, cost, describe)
   }
 
-  Guess { steps, cost: total }
+  Proposal { steps, cost: total }
 }
 
 // Folds the pieces before the cut from the right and the rest from the left, and joins the two.

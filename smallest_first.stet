@@ -2,6 +2,7 @@
 // That's Huffman's method: always combine the two smallest.
 
 import ./laws { Merging, no_merging_is_cheaper, size_cost_of, sizes_of }
+import ./proposals { Proposal }
 import ./steps { Step }
 import ./wide_laws {
   Tree, all_cost, all_fit, all_sizes, is_allowed, list_of_one, lists_join, none_is_better,
@@ -13,9 +14,7 @@ part proofs/lower_bound, proofs/smallest_first, proofs/wide_lower_bound, proofs/
 
 type Pile { size: i128, slot: Size }
 
-pub data Found { steps: List<Step>, cost: i128 }
-
-pub fn cheapest(sizes: [Int]) -> Found {
+pub fn cheapest(sizes: [Int]) -> Proposal<Step> {
   require every size in sizes { size >= 0 }
   claim no_merging_is_cheaper(result.cost, sizes)
 
@@ -23,7 +22,7 @@ pub fn cheapest(sizes: [Int]) -> Found {
   var pieces = rising_piles(sizes), results = Deque<Pile>()
   spec rising = sizes_in(pieces.items())
 
-  var found = Found { steps: [], cost: 0 }
+  var found = Proposal<Step> { steps: [], cost: 0 }
   spec var progress = Progress {}
   for done in 1..sizes.size {
     invariant progress.made.size == done - 1 and found.cost == progress.made.sum()
@@ -51,10 +50,8 @@ pub fn cheapest(sizes: [Int]) -> Found {
   found
 }
 
-pub data WideFound { steps: List<Inputs>, cost: i128 }
-
 // Does the same with steps of up to `width` inputs, and makes as few steps as any plan can.
-pub fn cheapest_wide(sizes: [Int], width: Int) -> WideFound {
+pub fn cheapest_wide(sizes: [Int], width: Int) -> Proposal<Inputs> {
   require width >= 2, every size in sizes { size >= 0 }
   claim none_is_better(result.cost, result.steps.size, sizes, width, :any_order)
 
@@ -63,7 +60,7 @@ pub fn cheapest_wide(sizes: [Int], width: Int) -> WideFound {
 
   // Only the first step may have room to spare, since room is worth least among the smallest.
   spare = (1 - sizes.size).floor_mod(width - 1)
-  var found = WideFound { steps: [], cost: 0 }
+  var found = Proposal<Inputs> { steps: [], cost: 0 }
   spec var progress = Progress {}
   while pieces.size + results.size > 1 {
     invariant progress.made.size == found.steps.size and found.cost == progress.made.sum()

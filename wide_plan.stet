@@ -87,10 +87,10 @@ spec fn WidePlan.order(self) -> wide_laws.Order {
 fn WidePlan.least_cost_and_steps(self, sizes: [Int]) -> (i128, Size) {
   best = if @method == :smallest_first {
     found = smallest_first.cheapest_wide(sizes, @width)
-    wide_plan_of(found.steps, found.cost, :smallest_first, sizes, @width)
+    wide_plan_of(found, :smallest_first, sizes, @width)
   } else {
     found = wide_search.cheapest(sizes, @width)
-    wide_plan_of(found.steps, found.cost, :full_search, sizes, @width)
+    wide_plan_of(found, :full_search, sizes, @width)
   }
 
   (best.cost, best.steps.size)

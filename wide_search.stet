@@ -6,6 +6,7 @@
 // most a + b values is one of at most a beside one of at most b, so the counts can double instead.
 // Each count that gets a table is a tier.
 
+import ./proposals { Proposal }
 import ./wide_laws {
   Tree, all_cost, all_fit, all_sizes, all_steps, cost_of, is_allowed, list_of_one, lists_join,
   none_is_better, none_is_negative, step_count, steps_match_pieces, tree_steps_match_pieces,
@@ -22,21 +23,19 @@ type Score = i128
 // The runs in layers[extra] have extra + 1 pieces.
 type Layer = List<List<Score>>
 
-pub data Found { steps: List<Inputs>, cost: i128 }
-
 // Of the groupings that cost the least, it returns one with the fewest steps.
-pub fn cheapest(sizes: [Int], width: Int) -> Found {
+pub fn cheapest(sizes: [Int], width: Int) -> Proposal<Inputs> {
   require width >= 2, every size in sizes { size >= 0 }
   claim none_is_better(result.cost, result.steps.size, sizes, width, :in_order)
 
   count = sizes.size
   proof last_step_is_needed(sizes, width)
-  if count < 2 { return Found { steps: [], cost: 0 } }
+  if count < 2 { return Proposal { steps: [], cost: 0 } }
 
   // Every plan ends with a step that costs this much.
   var totals = sizes.map(size => i128(size))
   if count <= width {
-    return Found { steps: [List.filled_by(count, slot => Size(slot))], cost: totals.sum() }
+    return Proposal { steps: [List.filled_by(count, slot => Size(slot))], cost: totals.sum() }
   }
 
   tiers = tiers_up_to(width)
@@ -54,7 +53,7 @@ pub fn cheapest(sizes: [Int], width: Int) -> Found {
   }
 
   least = layers[count - 1][0][0]
-  found = Found { steps: chosen_steps(layers, tiers), cost: least / count }
+  found = Proposal { steps: chosen_steps(layers, tiers), cost: least / count }
   if found.steps.size != least % count { panic("the steps aren't as few as the search found") }
 
   proof whole_is_best(found.cost, found.steps.size, layers, tiers, sizes, width)

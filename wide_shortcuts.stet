@@ -1,30 +1,29 @@
 // Wide groupings that take O(n log n) time to make, for when there are too many pieces to search.
 
 import ./costs { total_size }
+import ./proposals { Proposal }
 import ./shortcuts { all_guesses }
 import ./steps { Step }
 import ./wide_costs { priced, total_cost }
 import ./wide_steps { Inputs }
 
-pub data Guess { steps: List<Inputs>, cost: i128 }
-
 // Returns the best of two ways to work in passes, which suit pieces of about the same size, and the
 // shortcut that `plan` takes, with its steps widened.
-pub fn best_guess(sizes: [Int], width: Int) -> Guess {
+pub fn best_guess(sizes: [Int], width: Int) -> Proposal<Inputs> {
   require sizes.size > width >= 2
 
-  var best = guess_of(in_passes(slots_in(0, sizes.size), width), sizes)
-  best = better_of(best, guess_of(widened(best_pairs(sizes), sizes, width), sizes))
-  better_of(best, guess_of(short_pass_first(sizes, width), sizes))
+  var best = proposal_of(in_passes(slots_in(0, sizes.size), width), sizes)
+  best = better_of(best, proposal_of(widened(best_pairs(sizes), sizes, width), sizes))
+  better_of(best, proposal_of(short_pass_first(sizes, width), sizes))
 }
 
-fn better_of(take first: Guess, take second: Guess) -> Guess {
+fn better_of(take first: Proposal<Inputs>, take second: Proposal<Inputs>) -> Proposal<Inputs> {
   if (second.cost, second.steps.size) < (first.cost, first.steps.size) { second } else { first }
 }
 
-fn guess_of(take steps: List<Inputs>, sizes: [Int]) -> Guess {
+fn proposal_of(take steps: List<Inputs>, sizes: [Int]) -> Proposal<Inputs> {
   cost = total_cost(priced(steps, sizes))
-  Guess { steps, cost }
+  Proposal { steps, cost }
 }
 
 fn slots_in(start: Size, end: Size) -> List<Size> {
