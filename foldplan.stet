@@ -77,7 +77,8 @@ pub fn plan<D: Owned + Copy + Key>(
   // Planning never makes the work dearer, even by a shortcut.
   claim result.cost <= laws.unplanned_cost(descriptions, cost, describe)
 
-  plan_in_order(descriptions, cost, describe, search_limit, if_agreed: :full_search)
+  (proposal, method) = propose_in_order(descriptions, cost, describe, search_limit)
+  checked_plan(proposal, method, descriptions, cost, describe)
 }
 
 // Plans as `plan` does, but also takes descriptions in which `==` can miss a difference, such as
@@ -98,14 +99,14 @@ pub fn plan_inexact<D: Owned + Copy + Equal>(
   claim (result.method == :shortcut_for_many_pieces) == (descriptions.size > search_limit)
   claim result.cost <= laws.unplanned_cost(descriptions, cost, describe)
 
-  method = Method.shortcut_for_unreliable_equality
-  best = plan_in_order(descriptions, cost, describe, search_limit, if_agreed: method)
-  if best.method != method { return best }
+  (proposal, method) = propose_in_order(descriptions, cost, describe, search_limit)
+  if not finds_the_best(method) {
+    return checked_plan(proposal, method, descriptions, cost, describe)
+  }
 
   // A difference that `==` missed can mislead the search into doing worse than no plan at all.
-  fold = shortcuts.left_fold(descriptions, cost, describe)
-  if best.cost <= fold.cost { return best }
-  plan_of(fold, method, descriptions, cost, describe)
+  safer = cheaper_of(proposal, shortcuts.left_fold(descriptions, cost, describe))
+  checked_plan(safer, :shortcut_for_unreliable_equality, descriptions, cost, describe)
 }
 
 // Finds the cheapest plan, in O(n log n) time, when a step costs the sum of its two sizes and its
@@ -123,17 +124,8 @@ pub fn plan_in_any_order(sizes: [Int]) -> Plan fails NegativeSize {
 
   claim if succeeds { laws.no_merging_is_cheaper(result.cost, sizes) }
 
-  if sizes.find_where(size => size < 0) is some(position) { fail NegativeSize { position } }
-
-  found = smallest_first.cheapest(sizes)
-  ordered = schedule.fewest_held(found.steps, sizes.size)
-  if not steps.uses_each_once(ordered, sizes.size) { panic("the steps drop or repeat a piece") }
-
-  total = costs.total_size(ordered, sizes)
-  if total != found.cost { panic("the steps don't cost what the method found") }
-
-  proof costs.steps_cost_as_a_merging(ordered, sizes)
-  Plan { piece_count: sizes.size, steps: ordered, cost: total, method: :smallest_first }
+  check_sizes(sizes)
+  checked_plan_in_any_order(smallest_first.cheapest(sizes), sizes)
 }
 
 // Finds the cheapest grouping of neighbors whose steps have at most `width` inputs, and keeps the
@@ -167,13 +159,9 @@ pub fn plan_wide(sizes: [Int], width: Int, search_limit: Size = default_search_l
 
   check_width_and_sizes(width, sizes)
 
-  if sizes.size > max(search_limit, width) {
-    guess = wide_shortcuts.best_guess(sizes, width)
-    return wide_plan_of(guess, :shortcut_for_many_pieces, sizes, width)
-  }
-
-  found = wide_search.cheapest(sizes, width)
-  wide_plan_of(found, :full_search, sizes, width)
+  if sizes.size <= max(search_limit, width) { return exact_wide_plan(:full_search, sizes, width) }
+  guess = wide_shortcuts.best_guess(sizes, width)
+  checked_wide_plan(guess, :shortcut_for_many_pieces, sizes, width)
 }
 
 // Plans as `plan_wide` does, but in any order, and always exactly, in O(n log n) time. Calling this
@@ -196,7 +184,5 @@ pub fn plan_wide_in_any_order(sizes: [Int], width: Int) -> WidePlan
   }
 
   check_width_and_sizes(width, sizes)
-
-  found = smallest_first.cheapest_wide(sizes, width)
-  wide_plan_of(found, :smallest_first, sizes, width)
+  exact_wide_plan(:smallest_first, sizes, width)
 }

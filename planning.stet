@@ -3,35 +3,33 @@
 
 part of foldplan
 
-// `if_agreed` is the plan's method if the full search is made, and `==` finds that each run has the
-// same description in every grouping.
-fn plan_in_order<D: Owned + Copy + Equal>(
+// Returns a grouping of neighbors, and the method that found it. That's :full_search just if the
+// search was made, and `==` found that each run has the same description in every grouping.
+fn propose_in_order<D: Owned + Copy + Equal>(
   descriptions: [D],
   cost: pure fn(D, D) -> Int,
   describe: pure fn(D, D) -> D,
   search_limit: Size,
-  if_agreed: Method,
-) -> Plan {
-  require if_agreed != :smallest_first
-
+) -> (Proposal<Step>, Method) {
   if descriptions.size > search_limit {
-    guess = shortcuts.best_guess(descriptions, cost, describe)
-    return plan_of(guess, :shortcut_for_many_pieces, descriptions, cost, describe)
+    return (shortcuts.best_guess(descriptions, cost, describe), :shortcut_for_many_pieces)
   }
 
-  found = search.cheapest(descriptions, cost, describe)
-  if found.is_consistent {
-    return plan_of(found.proposal, if_agreed, descriptions, cost, describe)
-  }
+  outcome = search.cheapest(descriptions, cost, describe)
+  if outcome.is_consistent { return (outcome.proposal, :full_search) }
 
   guess = shortcuts.best_guess(descriptions, cost, describe)
-  chosen = if guess.cost < found.proposal.cost { guess } else { found.proposal }
-  plan_of(chosen, :shortcut_for_varying_descriptions, descriptions, cost, describe)
+  (cheaper_of(outcome.proposal, guess), :shortcut_for_varying_descriptions)
+}
+
+// A tie goes to the first.
+fn cheaper_of(take first: Proposal<Step>, take second: Proposal<Step>) -> Proposal<Step> {
+  if second.cost < first.cost { second } else { first }
 }
 
 // Schedules the steps that a method proposes, and checks that they keep the order and cost what
 // the method said.
-fn plan_of<D: Owned + Copy>(
+fn checked_plan<D: Owned + Copy>(
   proposal: Proposal<Step>,
   method: Method,
   descriptions: [D],
@@ -51,9 +49,34 @@ fn plan_of<D: Owned + Copy>(
   Plan { piece_count, steps: ordered, cost: total, method }
 }
 
+// Does the same for smallest first, whose steps only have to use each piece once.
+fn checked_plan_in_any_order(proposal: Proposal<Step>, sizes: [Int]) -> Plan {
+  ordered = schedule.fewest_held(proposal.steps, sizes.size)
+  if not steps.uses_each_once(ordered, sizes.size) { panic("the steps drop or repeat a piece") }
+
+  total = costs.total_size(ordered, sizes)
+  if total != proposal.cost { panic("the steps don't cost what the method found") }
+
+  proof costs.steps_cost_as_a_merging(ordered, sizes)
+  Plan { piece_count: sizes.size, steps: ordered, cost: total, method: :smallest_first }
+}
+
+// Makes the best wide plan by one of the two methods that can: in any order, or in the given one.
+fn exact_wide_plan(method: Method, sizes: [Int], width: Int) -> WidePlan {
+  require finds_the_best(method)
+
+  best = if method == :smallest_first {
+    smallest_first.cheapest_wide(sizes, width)
+  } else {
+    wide_search.cheapest(sizes, width)
+  }
+
+  checked_wide_plan(best, method, sizes, width)
+}
+
 // Schedules the steps that a method proposes, and checks that they're allowed and cost what the
 // method said.
-fn wide_plan_of(
+fn checked_wide_plan(
   proposal: Proposal<wide_steps.Inputs>,
   method: Method,
   sizes: [Int],

@@ -67,8 +67,12 @@ pub fn WidePlan.with_sizes(self, sizes: [Int]) -> WidePlan fails WrongPieceCount
   proof wide_steps.same_inputs_make_same_pairs(priced, @steps)
   proof if @piece_count > 0 { wide_costs.steps_make_a_tree(priced, sizes, @width) }
 
-  is_no_longer_exact =
-    finds_the_best(@method) and (cost, priced.size) != @least_cost_and_steps(sizes)
+  var is_no_longer_exact = false
+  if finds_the_best(@method) {
+    best = exact_wide_plan(@method, sizes, @width)
+    is_no_longer_exact = (cost, priced.size) != (best.cost, best.steps.size)
+  }
+
   WidePlan {
     piece_count: @piece_count,
     width: @width,
@@ -81,19 +85,6 @@ pub fn WidePlan.with_sizes(self, sizes: [Int]) -> WidePlan fails WrongPieceCount
 
 spec fn WidePlan.order(self) -> wide_laws.Order {
   if @method == :smallest_first { :any_order } else { :in_order }
-}
-
-// The cost and the number of steps of an exact plan for these sizes, from this plan's call.
-fn WidePlan.least_cost_and_steps(self, sizes: [Int]) -> (i128, Size) {
-  best = if @method == :smallest_first {
-    found = smallest_first.cheapest_wide(sizes, @width)
-    wide_plan_of(found, :smallest_first, sizes, @width)
-  } else {
-    found = wide_search.cheapest(sizes, @width)
-    wide_plan_of(found, :full_search, sizes, @width)
-  }
-
-  (best.cost, best.steps.size)
 }
 
 // Calls `combine` once for each step, with that step's inputs, and returns none if there are no
@@ -117,8 +108,8 @@ pub fn WidePlan.run<T, E>(self, take pieces: List<T>, combine: fn(take List<T>) 
   wide_steps.run(@steps, pieces, combine)
 }
 
-// Whether no other plan that its call allows can cost less. It's false for a shortcut, and for a
-// plan that another beats at its new sizes.
+// Whether no other plan that its call allows can cost less, or the same in fewer steps. It's false
+// for a shortcut, and for a plan that another beats at its new sizes.
 pub fn WidePlan.is_exact(self) -> Bool { finds_the_best(@method) and not @is_no_longer_exact }
 
 // The most results that exist at once during a run, counted as for a Plan.
