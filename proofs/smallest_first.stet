@@ -1,5 +1,5 @@
-// Why taking the smaller front of two queues makes results that start with the smallest sums. With
-// lower_bound.stet, that shows that no merging is cheaper.
+// Why filling each step from the smaller front of two queues makes results that start with the
+// smallest sums. With lower_bound.stet, that shows that no tree is better.
 
 part of smallest_first
 
@@ -10,6 +10,8 @@ spec data Progress {
   results_used: Int = 0,
   last: Int = 0,
 }
+
+spec fn sizes_in(piles: [Pile]) -> [Int] { piles.map(pile => pile.size) }
 
 spec fn is_queue_of(piles: [Pile], sizes: [Int]) -> Bool {
   piles.size == sizes.size and every at, pile in piles { pile.size == sizes[at] }
@@ -22,12 +24,6 @@ spec fn Progress.after_pop(self, rising: [Int]) -> Progress {
   }
 
   Progress { ..self, results_used: @results_used + 1, last: result else 0 }
-}
-
-spec fn Progress.after_step(self, rising: [Int]) -> Progress {
-  first = @after_pop(rising)
-  second = first.after_pop(rising)
-  Progress { ..second, made: @made + [first.last + second.last] }
 }
 
 // The items before `cut` are at most `level`, and the rest are at least that.
@@ -51,13 +47,33 @@ spec fn used_sum(progress: Progress, rising: [Int]) -> Int {
   rising[..progress.pieces_used].sum() + progress.made[..progress.results_used].sum()
 }
 
-spec fn is_between_steps(progress: Progress, rising: [Int]) -> Bool {
+spec fn is_between_steps(progress: Progress, rising: [Int], width: Int, spare: Int) -> Bool {
   took_the_smallest(progress, rising)
     and progress.last >= 0
-    and (every size in progress.made { size <= 2 * progress.last })
-    and progress.pieces_used + progress.results_used == 2 * progress.made.size
+    and (every size in progress.made { size <= width * progress.last })
+    and progress.pieces_used + progress.results_used
+      == (if progress.made.is_empty() { 0 } else { progress.made.size * width - spare })
     and progress.made.sum() == used_sum(progress, rising)
-    and has_least_sums(rising, progress.made)
+    and has_least_sums(rising, progress.made, width, spare)
+}
+
+// Since `before`, `count` piles have been popped, and they add up to `size`.
+spec fn has_popped(
+  progress: Progress,
+  before: Progress,
+  count: Int,
+  size: Int,
+  rising: [Int],
+) -> Bool {
+  took_the_smallest(progress, rising)
+    and took_the_smallest(before, rising)
+    and progress.made == before.made
+    and progress.pieces_used + progress.results_used
+      == before.pieces_used + before.results_used + count
+    and used_sum(progress, rising) == used_sum(before, rising) + size
+    and 0 <= before.last <= progress.last
+    and 0 <= count * before.last <= size <= count * progress.last
+    and (count == 0 or progress.last <= size)
 }
 
 proof fn sorted_slots_give_rising_sizes(sorted: [Int], sizes: [Int]) {
@@ -86,29 +102,59 @@ proof fn used_sum_is_least(progress: Progress, rising: [Int], pieces: Int, resul
   claim used_sum(progress, rising) <= rising[..pieces].sum() + progress.made[..results].sum()
 }
 
-proof fn least_sums_grow(rising: [Int], made: [Int], size: Int) {
-  require has_least_sums(rising, made), is_least_sum(rising, made + [size], made.size + 1)
-  claim has_least_sums(rising, made + [size])
+proof fn pop_fills_step(
+  progress: Progress,
+  before: Progress,
+  count: Int,
+  size: Int,
+  rising: [Int],
+) {
+  require has_popped(progress, before, count, size, rising), count >= 0
+  require progress.pieces_used + progress.results_used < rising.size + progress.made.size
+
+  spec next = progress.after_pop(rising)
+
+  claim has_popped(next, before, count + 1, size + next.last, rising)
+
+  pop_takes_the_smallest(progress, rising)
 }
 
-proof fn step_keeps_progress(progress: Progress, rising: [Int]) {
-  require is_between_steps(progress, rising), progress.made.size < rising.size - 1
-  claim is_between_steps(progress.after_step(rising), rising)
+proof fn least_sums_grow(rising: [Int], made: [Int], size: Int, width: Int, spare: Int) {
+  require has_least_sums(rising, made, width, spare)
+  require is_least_sum(rising, made + [size], made.size + 1, width, spare)
+  claim has_least_sums(rising, made + [size], width, spare)
+}
 
-  first = progress.after_pop(rising)
-  second = first.after_pop(rising)
-  next = progress.after_step(rising)
+proof fn step_keeps_progress(
+  progress: Progress,
+  before: Progress,
+  size: Int,
+  rising: [Int],
+  width: Int,
+  spare: Int,
+) {
+  require is_between_steps(before, rising, width, spare), 0 <= spare <= width - 2
+  require has_popped(
+    progress,
+    before,
+    if before.made.is_empty() { width - spare } else { width },
+    size,
+    rising,
+  )
+
+  spec next = Progress { ..progress, made: progress.made + [size] }
+
+  claim is_between_steps(next, rising, width, spare)
+
   count = next.made.size
-  pop_takes_the_smallest(progress, rising)
-  pop_takes_the_smallest(first, rising)
-  prove next.made[..next.results_used] == progress.made[..next.results_used]
   prove every results in 0..count {
-    if 2 * count - results <= rising.size {
-      next.made.sum() <= rising[..2 * count - results].sum() + next.made[..results].sum()
+    pieces = count * width - spare - results
+    if 0 <= pieces <= rising.size {
+      next.made.sum() <= rising[..pieces].sum() + next.made[..results].sum()
     }
   } by {
-    used_sum_is_least(next, rising, 2 * count - results, results)
+    used_sum_is_least(next, rising, count * width - spare - results, results)
   }
 
-  least_sums_grow(rising, progress.made, first.last + second.last)
+  least_sums_grow(rising, progress.made, size, width, spare)
 }
