@@ -2,6 +2,8 @@
 //
 // A result is held from the start of the step that makes it to the end of the step that uses it.
 // The pieces themselves aren't counted.
+//
+// `in_run_order` and `count_held` are for steps of any kind, and wide_schedule.stet uses them too.
 
 import ./steps { Step }
 
@@ -13,22 +15,15 @@ type Node { earlier: Size?, later: Size? }
 // the pieces, and each has to come after those that it needs.
 pub fn fewest_held(steps: [Step], piece_count: Size) -> List<Step> {
   nodes = tree_of(steps, piece_count)
-
-  // A plan can be as deep as it's long, so this keeps its own stack. It lists the steps backward.
-  var ordered = List<Step>(), pending = List<Int>()
-  ordered.reserve(steps.size)
-  if not steps.is_empty() { pending.push(steps.size - 1) }
-  while pending.pop() is some(at) {
-    ordered.push(steps[at])
-    if nodes[at].earlier is some(input) { pending.push(input) }
-    if nodes[at].later is some(input) { pending.push(input) }
-  }
-
-  ordered.reverse()
-  ordered
+  in_run_order(steps, (at, edit pending) => {
+    if nodes[at].earlier is some(maker) { pending.push(maker) }
+    if nodes[at].later is some(maker) { pending.push(maker) }
+  })
 }
 
-// Returns a node for each step.
+// Returns a node for each step. This is the rule of wide_schedule.stet's `tree_of` for two inputs.
+// Pairs keep their own since they have no list to sort. With one version for both,
+// `plan_in_any_order` took about 5% longer.
 fn tree_of(steps: [Step], piece_count: Size) -> List<Node> {
   var nodes = List<Node>(), made_by = List<Size?>.filled(piece_count, none)
   nodes.reserve(steps.size)
@@ -57,14 +52,48 @@ fn peak_over(earlier: u8, later: u8) -> u8 {
   max(own_peak, max(earlier, 1 + later))
 }
 
-// Counts the most results that are held at once when the steps are run in this order.
+// Lists the last step after its makers, and each of those after its own. `push_makers` adds the
+// positions of the steps that make one step's inputs, in the order to run them.
+pub fn in_run_order<S: Owned + Copy>(
+  steps: [S],
+  push_makers: fn(Size, edit List<Size>),
+) -> List<S> {
+  // A plan can be as deep as it's long, so this keeps its own stack. It lists the steps backward.
+  var ordered = List<S>(), pending = List<Size>()
+  ordered.reserve(steps.size)
+  if not steps.is_empty() { pending.push(steps.size - 1) }
+  while pending.pop() is some(at) {
+    ordered.push(steps[at])
+    push_makers(at, edit pending)
+  }
+
+  ordered.reverse()
+  ordered
+}
+
 pub fn most_held(steps: [Step], piece_count: Size) -> Int {
+  count_held(
+    steps,
+    piece_count,
+    step => step.left,
+    (step, is_result) => Int(is_result[step.left]) + Int(is_result[step.right]),
+  )
+}
+
+// Counts the most results that are held at once when the steps are run in this order. A step puts
+// its result in the slot `output_of`, and `results_used` counts its inputs that are results.
+pub fn count_held<S>(
+  steps: [S],
+  piece_count: Size,
+  output_of: fn(S) -> Size,
+  results_used: fn(S, [Bool]) -> Int,
+) -> Int {
   var is_result = List.filled(piece_count, false), held = 0, most = 0
   for step in steps {
     held += 1
     most = max(most, held)
-    held -= Int(is_result[step.left]) + Int(is_result[step.right])
-    is_result[step.left] = true
+    held -= results_used(step, is_result)
+    is_result[output_of(step)] = true
   }
 
   most

@@ -1,6 +1,7 @@
 // Orders a wide plan's steps so that few intermediate results exist at once. Results are counted as
 // in schedule.stet, and Sethi and Ullman's rule is the same for any number of inputs.
 
+import ./schedule { count_held, in_run_order }
 import ./wide_steps { Inputs, WideStep }
 
 // `makers` are the steps that make this step's inputs, in the order to run them. `peak` is the most
@@ -11,20 +12,10 @@ type Node { makers: List<Size>, peak: Int }
 // the pieces, and each has to come after those that it needs.
 pub fn fewest_held(steps: [Inputs], piece_count: Size) -> List<Inputs> {
   nodes = tree_of(steps, piece_count)
-
-  // A plan can be as deep as it's long, so this keeps its own stack. It lists the steps backward.
-  var ordered = List<Inputs>(), pending = List<Size>()
-  if not steps.is_empty() { pending.push(steps.size - 1) }
-  while pending.pop() is some(at) {
-    ordered.push(steps[at])
-    pending.extend(nodes[at].makers)
-  }
-
-  ordered.reverse()
-  ordered
+  in_run_order(steps, (at, edit pending) => pending.extend(nodes[at].makers))
 }
 
-// Returns a node for each step.
+// Returns a node for each step. schedule.stet has a quicker version for pairs, and says why.
 fn tree_of(steps: [Inputs], piece_count: Size) -> List<Node> {
   var nodes = List<Node>(), made_by = List<Size?>.filled(piece_count, none)
   for at, inputs in steps {
@@ -41,15 +32,11 @@ fn tree_of(steps: [Inputs], piece_count: Size) -> List<Node> {
   nodes
 }
 
-// Counts the most results that are held at once when the steps are run in this order.
 pub fn most_held(steps: [WideStep], piece_count: Size) -> Int {
-  var is_result = List.filled(piece_count, false), held = 0, most = 0
-  for step in steps {
-    held += 1
-    most = max(most, held)
-    held -= step.inputs.count(slot => is_result[slot])
-    is_result[step.inputs[0]] = true
-  }
-
-  most
+  count_held(
+    steps,
+    piece_count,
+    step => step.inputs[0],
+    (step, is_result) => step.inputs.count(slot => is_result[slot]),
+  )
 }
