@@ -1,6 +1,6 @@
 // Groupings that take O(n log n) time to make, for when a full search can't promise the cheapest.
 
-import ./costs { is_left_fold, left_fold_is_unplanned, total_cost }
+import ./costs { is_left_fold, left_fold_is_unplanned, total_cost, total_size }
 import ./laws { unplanned_cost }
 import ./proposals { Proposal }
 import ./steps { Step }
@@ -15,16 +15,30 @@ pub fn best_guess<D: Owned + Copy>(
 
   if descriptions.size < 2 { return Proposal { steps: [], cost: 0 } }
 
-  var guesses = all_guesses(descriptions, cost, describe)
-  totals = guesses.map(guess => total_cost(guess, descriptions, cost, describe))
+  guesses = all_guesses(descriptions, cost, describe)
   proof left_fold_is_unplanned(guesses[0], descriptions, cost, describe)
-  best = totals.find_min_by(total => total) else panic("there are four guesses")
+  cheapest_of(guesses, guess => total_cost(guess, descriptions, cost, describe))
+}
+
+// What `best_guess` gives with the sum as both predictions, even if a sum is too large for an Int.
+pub fn best_guess_for_sizes(sizes: [Int]) -> Proposal<Step> {
+  guesses = all_guesses(sizes.map(size => i128(size)), (a, b) => a + b, (a, b) => a + b)
+  cheapest_of(guesses, guess => total_size(guess, sizes))
+}
+
+// A tie goes to the earlier guess.
+fn cheapest_of(
+  take guesses: List<List<Step>>,
+  total_of: pure fn([Step]) -> i128,
+) -> Proposal<Step> {
+  totals = guesses.map(guess => total_of(guess))
+  best = totals.find_min_by(total => total) else panic("there's a guess")
   Proposal { steps: guesses.swap_remove(best), cost: totals[best] }
 }
 
-// Returns the groupings that `best_guess` chooses from. It only compares costs, so they can be of a
-// type that's larger than an Int.
-pub fn all_guesses<D: Owned + Copy, C: Plain + Ordered>(
+// Returns the groupings to choose from. It only compares costs, so they can be of a type that's
+// larger than an Int.
+fn all_guesses<D: Owned + Copy, C: Plain + Ordered>(
   descriptions: [D],
   cost: pure fn(D, D) -> C,
   describe: pure fn(D, D) -> D,

@@ -1,9 +1,7 @@
 // Wide groupings that take O(n log n) time to make, for when there are too many pieces to search.
 
-import ./costs { total_size }
 import ./proposals { Proposal }
-import ./shortcuts { all_guesses }
-import ./steps { Step }
+import ./shortcuts { best_guess_for_sizes }
 import ./wide_costs { priced, total_cost }
 import ./wide_steps { Inputs }
 
@@ -13,7 +11,7 @@ pub fn best_guess(sizes: [Int], width: Int) -> Proposal<Inputs> {
   require sizes.size > width >= 2
 
   var best = proposal_of(in_passes(slots_in(0, sizes.size), width), sizes)
-  best = better_of(best, proposal_of(widened(best_pairs(sizes), sizes, width), sizes))
+  best = better_of(best, proposal_of(widened_pairs(sizes, width), sizes))
   better_of(best, proposal_of(short_pass_first(sizes, width), sizes))
 }
 
@@ -77,21 +75,16 @@ fn smallest_stretch(sizes: [Int], length: Size) -> Size {
   best
 }
 
-// The grouping that `plan` gives a long list, with the sum as both predictions.
-fn best_pairs(sizes: [Int]) -> List<Step> {
-  var guesses = all_guesses(sizes.map(size => i128(size)), (a, b) => a + b, (a, b) => a + b)
-  best = guesses.find_min_by(guess => total_size(guess, sizes)) else panic("there are four guesses")
-  guesses.swap_remove(best)
-}
-
 // The result of the step at position `at`.
 type Made { size: i128, at: Size }
 
 fn is_larger(a: Made, b: Made) -> Bool { (a.size, a.at) > (b.size, b.at) }
 
-// Working down from the last step, each takes over the inputs of its largest input until it's full.
-// That input is then never made, and nothing else changes, so the cost can only go down.
-fn widened(pairs: [Step], sizes: [Int], width: Int) -> List<Inputs> {
+// Widens the shortcut that `plan` takes. Working down from the last step, each takes over the
+// inputs of its largest input until it's full. That input is then never made, and nothing else
+// changes, so the cost can only go down.
+fn widened_pairs(sizes: [Int], width: Int) -> List<Inputs> {
+  pairs = best_guess_for_sizes(sizes).steps
   var results = List<Made?>.filled(sizes.size, none), sides = List<[Made?; 2]>()
   var slots = sizes.map(size => i128(size))
   for at, pair in pairs {
