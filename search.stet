@@ -38,7 +38,7 @@ pub fn cheapest<D: Owned + Copy + Equal>(
     return Outcome { proposal: Proposal { steps: [], cost: 0 }, is_consistent: true }
   }
 
-  // rows[width][start] is for the pieces start..=start + width.
+  // rows[extra][start] is for the run of extra + 1 pieces that begins at `start`.
   var rows = List<List<Best<D>>>()
   rows.push(descriptions.map(description => Best {
     cost: 0,
@@ -47,21 +47,21 @@ pub fn cheapest<D: Owned + Copy + Equal>(
     is_consistent: true,
   }))
 
-  for width in 1..count {
+  for extra in 1..count {
     invariant if is_reliable {
-      rows.size == width and is_table(rows, descriptions, cost, describe)
+      rows.size == extra and is_table(rows, descriptions, cost, describe)
     }
 
     // A run is only marked as inconsistent if some descriptions really disagree.
     invariant if is_reliable {
-      every done in 0..width { has_no_false_alarm(rows[done], done, descriptions, describe) }
+      every done in 0..extra { has_no_false_alarm(rows[done], done, descriptions, describe) }
     }
 
     var row = List<Best<D>>()
-    for start in 0..count - width {
+    for start in 0..count - extra {
       // This is the heart of the proof: no split of a run beats the one that's kept for it.
       invariant if is_reliable {
-        every done in 0..start { beats_all(row[done], rows, width, done, cost, describe) }
+        every done in 0..start { beats_all(row[done], rows, extra, done, cost, describe) }
       }
 
       proof if is_reliable {
@@ -140,12 +140,12 @@ fn joined<D: Owned>(
 // Follows the splits down from the whole list, and returns each step after those that it needs.
 fn chosen_steps<D: Owned>(rows: [List<Best<D>>]) -> List<Step> {
   var steps = List<Step>(), runs: List<(Int, Int)> = [(0, rows.size - 1)]
-  while runs.pop() is some((start, width)) {
-    if width == 0 { continue }
-    split = rows[width][start].split
+  while runs.pop() is some((start, extra)) {
+    if extra == 0 { continue }
+    split = rows[extra][start].split
     steps.push(Step { left: start, right: start + split + 1 })
     runs.push((start, split))
-    runs.push((start + split + 1, width - 1 - split))
+    runs.push((start + split + 1, extra - 1 - split))
   }
 
   steps.reverse()

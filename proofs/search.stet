@@ -8,14 +8,14 @@ part of search
 spec fn beats<D: Owned + Copy + Equal>(
   best: Best<D>,
   rows: [List<Best<D>>],
-  width: Int,
+  extra: Int,
   start: Int,
   split: Int,
   cost: fn(D, D) -> Int,
   describe: fn(D, D) -> D,
 ) -> Bool {
   lefts = rows.get(split) else return false
-  rights = rows.get(width - 1 - split) else return false
+  rights = rows.get(extra - 1 - split) else return false
   left = lefts.get(start) else return false
   right = rights.get(start + split + 1) else return false
   if best.is_consistent and not (left.is_consistent and right.is_consistent) { return false }
@@ -27,12 +27,12 @@ spec fn beats<D: Owned + Copy + Equal>(
 spec fn beats_all<D: Owned + Copy + Equal>(
   best: Best<D>,
   rows: [List<Best<D>>],
-  width: Int,
+  extra: Int,
   start: Int,
   cost: fn(D, D) -> Int,
   describe: fn(D, D) -> D,
 ) -> Bool {
-  every split in 0..width { beats(best, rows, width, start, split, cost, describe) }
+  every split in 0..extra { beats(best, rows, extra, start, split, cost, describe) }
 }
 
 spec fn is_table<D: Owned + Copy + Equal>(
@@ -42,12 +42,12 @@ spec fn is_table<D: Owned + Copy + Equal>(
   describe: fn(D, D) -> D,
 ) -> Bool {
   rows.size > 0
-    and (every width, row in rows { row.size == descriptions.size - width })
+    and (every extra, row in rows { row.size == descriptions.size - extra })
     and (every start, best in rows[0] {
       best.cost == 0 and best.is_consistent and best.description == descriptions[start]
     })
-    and every width, row in rows {
-      every start, best in row { beats_all(best, rows, width, start, cost, describe) }
+    and every extra, row in rows {
+      every start, best in row { beats_all(best, rows, extra, start, cost, describe) }
     }
 }
 
@@ -134,13 +134,13 @@ proof fn beats_grouping<D: Owned + Copy + Equal>(
 // The description that this split gives its run, or none unless both sides are consistent.
 spec fn split_description<D: Owned + Copy + Equal>(
   rows: [List<Best<D>>],
-  width: Int,
+  extra: Int,
   start: Int,
   split: Int,
   describe: fn(D, D) -> D,
 ) -> D? {
   lefts = rows.get(split) else return none
-  rights = rows.get(width - 1 - split) else return none
+  rights = rows.get(extra - 1 - split) else return none
   left = lefts.get(start) else return none
   right = rights.get(start + split + 1) else return none
   if not (left.is_consistent and right.is_consistent) { return none }
@@ -149,24 +149,24 @@ spec fn split_description<D: Owned + Copy + Equal>(
 
 spec fn splits_agree<D: Owned + Copy + Equal>(
   rows: [List<Best<D>>],
-  width: Int,
+  extra: Int,
   start: Int,
   describe: fn(D, D) -> D,
 ) -> Bool {
-  first = split_description(rows, width, start, 0, describe)
-  first is not none and every split in 0..width {
-    split_description(rows, width, start, split, describe) == first
+  first = split_description(rows, extra, start, 0, describe)
+  first is not none and every split in 0..extra {
+    split_description(rows, extra, start, split, describe) == first
   }
 }
 
 // If the descriptions agree, then every run in this row is consistent, unless it's the whole list.
 spec fn has_no_false_alarm<D: Owned + Copy + Equal>(
   row: [Best<D>],
-  width: Int,
+  extra: Int,
   descriptions: [D],
   describe: fn(D, D) -> D,
 ) -> Bool {
-  width >= descriptions.size - 1
+  extra >= descriptions.size - 1
     or not descriptions_agree(descriptions, describe)
     or every best in row { best.is_consistent }
 }
@@ -181,7 +181,7 @@ proof fn agreement_reaches_splits<D: Owned + Copy + Equal>(
 ) {
   require equality_is_reliable<D>()
   require is_table(rows, descriptions, cost, describe), 0 <= start < descriptions.size - rows.size
-  require every width, row in rows { has_no_false_alarm(row, width, descriptions, describe) }
+  require every extra, row in rows { has_no_false_alarm(row, extra, descriptions, describe) }
   claim if descriptions_agree(descriptions, describe) and rows.size < descriptions.size - 1 {
     splits_agree(rows, rows.size, start, describe)
   }
@@ -218,18 +218,18 @@ proof fn consistent_runs_agree<D: Owned + Copy + Equal>(
       }
     }
   } by {
-    width = piece_count(grouping) - 1
-    prove every start in 0..rows.size - width {
-      description_of(grouping, start, descriptions, describe) == rows[width][start].description
+    extra = piece_count(grouping) - 1
+    prove every start in 0..rows.size - extra {
+      description_of(grouping, start, descriptions, describe) == rows[extra][start].description
     } by {
-      shorter_run_is_consistent(width, start, rows, descriptions, cost, describe)
+      shorter_run_is_consistent(extra, start, rows, descriptions, cost, describe)
       run_is_cheapest(grouping, start, rows, descriptions, cost, describe)
     }
   }
 }
 
 proof fn shorter_run_is_consistent<D: Owned + Copy + Equal>(
-  width: Int,
+  extra: Int,
   start: Int,
   rows: [List<Best<D>>],
   descriptions: [D],
@@ -238,13 +238,13 @@ proof fn shorter_run_is_consistent<D: Owned + Copy + Equal>(
 ) {
   require equality_is_reliable<D>()
   require is_table(rows, descriptions, cost, describe), rows.size == descriptions.size
-  require 0 <= width < rows.size - 1, 0 <= start < rows.size - width
+  require 0 <= extra < rows.size - 1, 0 <= start < rows.size - extra
   require every best in rows[rows.size - 2] { best.is_consistent }
-  decreases rows.size - width
-  claim rows[width][start].is_consistent
+  decreases rows.size - extra
+  claim rows[extra][start].is_consistent
 
-  if width < rows.size - 2 {
+  if extra < rows.size - 2 {
     outer = max(start - 1, 0)
-    shorter_run_is_consistent(width + 1, outer, rows, descriptions, cost, describe)
+    shorter_run_is_consistent(extra + 1, outer, rows, descriptions, cost, describe)
   }
 }
