@@ -2,7 +2,7 @@
 
 import ./laws { folded, folds_join, is_associative, is_commutative }
 
-part proofs/pairs, proofs/steps
+part proofs/steps
 
 // Think of a row of slots, in which slot i starts out holding piece i. A step combines the values
 // in two slots, puts the result in `left` and leaves `right` empty. The answer ends up in slot 0.
@@ -93,10 +93,9 @@ pub fn run<T, E>(
   combine: fn(take T, take T) -> T fails E,
 ) -> T? fails E {
   spec count = old pieces.size
-  spec is_a_fold = is_in_order(steps, count) and is_associative(combine)
-  spec is_a_shuffled_fold =
-    is_complete(steps, count) and is_associative(combine) and is_commutative(combine)
-  claim if succeeds and (is_a_fold or is_a_shuffled_fold) {
+  spec is_a_fold = is_associative(combine)
+    and (is_in_order(steps, count) or (is_complete(steps, count) and is_commutative(combine)))
+  claim if succeeds and is_a_fold {
     if count == 0 {
       result is none
     } else {
@@ -104,32 +103,10 @@ pub fn run<T, E>(
     }
   }
 
-  var slots = List<T?>()
-  for at, piece in take pieces {
-    invariant every slot in 0..at { identical(slots[slot], some((old pieces)[slot])) }
-
-    slots.push(piece)
-  }
-
-  proof if count > 0 { full_slots_gather_to_fold(slots, old pieces, count, combine) }
+  var slots = slots_holding(pieces)
   for at, step in steps {
     invariant if is_a_fold {
-      every slot in 0..count {
-        end = end_of(steps[..at], slot)
-        if slot < end {
-          end <= count and identical(slots[slot], some(folded(old pieces, slot, end, combine)))
-        }
-      }
-    }
-
-    invariant every slot in 0..count { slots[slot] is none or not is_emptied(steps[..at], slot) }
-    invariant if is_a_shuffled_fold and count > 0 {
-      identical(gathered(slots, count, combine), some(folded(old pieces, 0, count, combine)))
-    }
-
-    proof if is_a_shuffled_fold { step_keeps_gathered(slots, step, combine) }
-    proof if is_a_fold {
-      folds_join(old pieces, step.left, step.right, end_of(steps[..at], step.right), combine)
+      identical(slots, slots_after(steps[..at], old pieces, combine))
     }
 
     left = slots[step.left].take() else panic("a step's left slot is empty")
@@ -137,8 +114,21 @@ pub fn run<T, E>(
     slots[step.left] = combine(left, right)
   }
 
-  proof if is_a_shuffled_fold and count > 0 { lone_slot_is_gathered(slots, count, combine) }
+  proof if is_a_fold and count > 0 { pairs_give_fold(steps, old pieces, combine) }
   if slots.is_empty() { none } else { slots[0].take() }
+}
+
+// The row of slots before the first step.
+pub fn slots_holding<T>(take pieces: List<T>) -> List<T?> {
+  var slots = List<T?>()
+  for at, piece in take pieces {
+    invariant slots.size == at
+    invariant every slot in 0..at { identical(slots[slot], some((old pieces)[slot])) }
+
+    slots.push(piece)
+  }
+
+  slots
 }
 
 // Writes the pieces' positions with a pair of parentheses for each step, as in "((0 1) 2)".

@@ -3,7 +3,8 @@
 
 import ./laws { folded }
 import ./steps {
-  Step, is_complete, is_in_order, pairs_give_fold, slots_after, text_with_parentheses,
+  Step, is_complete, is_in_order, pairs_give_fold, slots_after, slots_holding,
+  text_with_parentheses,
 }
 import ./wide_laws { commutes, folded_by_twos, folds_its_list, is_associative_fold, of_two }
 
@@ -76,14 +77,7 @@ pub fn run<T, E>(
       or (is_complete(pairs_of(steps), count) and commutes(combine)))
   claim if succeeds and is_a_fold { identical(result, folded_by_twos(old pieces, combine)) }
 
-  var slots = List<T?>()
-  for at, piece in take pieces {
-    invariant slots.size == at
-    invariant every slot in 0..at { identical(slots[slot], some((old pieces)[slot])) }
-
-    slots.push(piece)
-  }
-
+  var slots = slots_holding(pieces)
   for at, step in steps {
     invariant slots.size == count
     invariant if folds_its_list(combine) { are_after(slots, steps[..at], old pieces, combine) }
