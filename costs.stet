@@ -5,7 +5,7 @@ import ./laws {
   is_cost_of_a_merging, piece_count, size_cost_of, sizes_of,
 }
 import ./steps {
-  Step, end_of, is_complete, is_emptied, is_in_order, joins_full_slots, joins_neighbors,
+  Step, all_join_full_slots, all_join_neighbors, end_of, is_complete, is_emptied, is_in_order,
 }
 
 part proofs/costs, proofs/size_costs

@@ -16,7 +16,7 @@ pub spec fn end_of(steps: [Step], slot: Int) -> Int {
 }
 
 // Whether the step at this position joins a run of pieces to the run that follows it.
-pub spec fn joins_neighbors(steps: [Step], at: Int, piece_count: Int) -> Bool {
+spec fn joins_neighbors(steps: [Step], at: Int, piece_count: Int) -> Bool {
   require 0 <= at < steps.size
 
   step = steps[at]
@@ -24,10 +24,13 @@ pub spec fn joins_neighbors(steps: [Step], at: Int, piece_count: Int) -> Bool {
     and end_of(steps[..at], step.left) == step.right
 }
 
+pub spec fn all_join_neighbors(steps: [Step], piece_count: Int) -> Bool {
+  every at in 0..steps.size { joins_neighbors(steps, at, piece_count) }
+}
+
 // Whether the steps combine all the pieces into one, and only ever join neighbors.
 pub spec fn is_in_order(steps: [Step], piece_count: Int) -> Bool {
-  (every at in 0..steps.size { joins_neighbors(steps, at, piece_count) })
-    and (piece_count == 0 or end_of(steps, 0) == piece_count)
+  all_join_neighbors(steps, piece_count) and (piece_count == 0 or end_of(steps, 0) == piece_count)
 }
 
 pub fn keeps_order(steps: [Step], piece_count: Size) -> Bool {
@@ -39,7 +42,7 @@ pub fn keeps_order(steps: [Step], piece_count: Size) -> Bool {
       ends[slot] == end_of(steps[..at], slot) and slot <= ends[slot] <= piece_count
     }
 
-    invariant every done in 0..at { joins_neighbors(steps, done, piece_count) }
+    invariant all_join_neighbors(steps[..at], piece_count)
 
     if not step.left < step.right < piece_count { return false }
     if ends[step.left] != step.right or ends[step.right] == step.right { return false }
@@ -56,7 +59,7 @@ pub spec fn is_emptied(steps: [Step], slot: Int) -> Bool {
 }
 
 // Whether the step at this position combines two different slots that both still hold a value.
-pub spec fn joins_full_slots(steps: [Step], at: Int, piece_count: Int) -> Bool {
+spec fn joins_full_slots(steps: [Step], at: Int, piece_count: Int) -> Bool {
   require 0 <= at < steps.size
 
   step = steps[at]
@@ -65,9 +68,13 @@ pub spec fn joins_full_slots(steps: [Step], at: Int, piece_count: Int) -> Bool {
     and not is_emptied(steps[..at], step.right)
 }
 
+pub spec fn all_join_full_slots(steps: [Step], piece_count: Int) -> Bool {
+  every at in 0..steps.size { joins_full_slots(steps, at, piece_count) }
+}
+
 // Whether the steps combine all the pieces into slot 0, in any order, and use nothing twice.
 pub spec fn is_complete(steps: [Step], piece_count: Int) -> Bool {
-  (every at in 0..steps.size { joins_full_slots(steps, at, piece_count) })
+  all_join_full_slots(steps, piece_count)
     and every slot in 1..piece_count { is_emptied(steps, slot) }
 }
 

@@ -2,7 +2,7 @@
 
 import ./costs { fit_in, size_in }
 import ./steps {
-  Step, end_of, is_complete, is_emptied, is_in_order, joins_full_slots, joins_neighbors,
+  Step, all_join_full_slots, all_join_neighbors, end_of, is_complete, is_emptied, is_in_order,
 }
 import ./wide_laws {
   Tree, all_cost, all_fit, all_sizes, all_steps, cost_of, is_allowed, is_possible, list_of_one,

@@ -33,10 +33,6 @@ spec fn spent_by_slot<D: Copy>(
     .with_item_at(last.right, 0)
 }
 
-spec fn all_join_neighbors(steps: [Step], count: Int) -> Bool {
-  every at in 0..steps.size { joins_neighbors(steps, at, count) }
-}
-
 proof fn runs_are_apart(steps: [Step], count: Int, slot: Int, other: Int) {
   require all_join_neighbors(steps, count), 0 <= slot < count
   claim slot <= end_of(steps, slot) <= count

@@ -22,10 +22,6 @@ spec fn copies_in(slot: Merging?, size: Int) -> Int {
   if slot is some(merging) { sizes_of(merging).count_of(size) } else { 0 }
 }
 
-spec fn all_join_full_slots(steps: [Step], count: Int) -> Bool {
-  every at in 0..steps.size { joins_full_slots(steps, at, count) }
-}
-
 proof fn slots_hold_mergings(steps: [Step], sizes: [Int]) {
   require all_join_full_slots(steps, sizes.size), fit_in(steps, sizes.size)
 

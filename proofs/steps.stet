@@ -25,7 +25,7 @@ pub spec fn slots_after<T>(steps: [Step], pieces: [T], combine: fn(take T, take 
 }
 
 proof fn slots_hold_folds<T>(steps: [Step], pieces: [T], combine: fn(take T, take T) -> T) {
-  require every at in 0..steps.size { joins_neighbors(steps, at, pieces.size) }
+  require all_join_neighbors(steps, pieces.size)
   require is_associative(combine)
   claim every slot in 0..pieces.size {
     end = end_of(steps, slot)
@@ -103,7 +103,7 @@ proof fn step_keeps_gathered<T>(slots: [T?], step: Step, combine: fn(take T, tak
 }
 
 proof fn slots_gather_to_fold<T>(steps: [Step], pieces: [T], combine: fn(take T, take T) -> T) {
-  require every at in 0..steps.size { joins_full_slots(steps, at, pieces.size) }
+  require all_join_full_slots(steps, pieces.size)
   require is_associative(combine), is_commutative(combine), pieces.size > 0
 
   spec slots = slots_after(steps, pieces, combine)

@@ -29,14 +29,6 @@ spec fn trees_after(steps: [WideStep], sizes: [Int]) -> [List<Tree>] {
   slots.with_item_at(last.inputs[0], [Tree.step(slots[last.inputs[0]])])
 }
 
-spec fn all_join_full_slots(pairs: [Step], count: Int) -> Bool {
-  every at in 0..pairs.size { joins_full_slots(pairs, at, count) }
-}
-
-spec fn all_join_neighbors(pairs: [Step], count: Int) -> Bool {
-  every at in 0..pairs.size { joins_neighbors(pairs, at, count) }
-}
-
 // Whether these trees have the pieces that the pairs leave in a slot.
 spec fn is_slot_after(trees: [Tree], slot: Int, pairs: [Step], sizes: [Int]) -> Bool {
   if not (0 <= slot < sizes.size and fit_in(pairs, sizes.size)) { return false }
