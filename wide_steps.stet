@@ -80,7 +80,9 @@ pub fn run<T, E>(
   var slots = slots_holding(pieces)
   for at, step in steps {
     invariant slots.size == count
-    invariant if folds_its_list(combine) { are_after(slots, steps[..at], old pieces, combine) }
+    invariant if folds_its_list(combine) {
+      are_values_after(slots, steps[..at], old pieces, combine)
+    }
 
     spec before = slots
     values = take_all(edit slots, step.inputs)

@@ -9,12 +9,13 @@ spec fn are_sizes_after(slots: [i128], pairs: [Step], sizes: [Int]) -> Bool {
     and every slot in 0..sizes.size { slots[slot] == size_in(pairs, slot, sizes) }
 }
 
-spec fn gathered(slots: [List<Tree>], inputs: [Size], count: Int) -> [List<Tree>] {
+// The slots once the trees of a step's first `count` inputs are all in its first slot.
+spec fn trees_moved(slots: [List<Tree>], inputs: [Size], count: Int) -> [List<Tree>] {
   require 1 <= count <= inputs.size
   claim result.size == slots.size
 
   if count == 1 { return slots }
-  before = gathered(slots, inputs, count - 1)
+  before = trees_moved(slots, inputs, count - 1)
   (left, right) = (inputs[0], inputs[count - 1])
   if not left < right < slots.size { return before }
   before.with_item_at(left, before[left] + before[right]).with_item_at(right, [])
@@ -24,7 +25,7 @@ spec fn trees_after(steps: [WideStep], sizes: [Int]) -> [List<Tree>] {
   claim result.size == sizes.size
 
   last = steps.last() else return sizes.map(size => [Tree.piece(size)])
-  slots = gathered(trees_after(steps[..steps.size - 1], sizes), last.inputs, last.inputs.size)
+  slots = trees_moved(trees_after(steps[..steps.size - 1], sizes), last.inputs, last.inputs.size)
   if last.inputs[0] >= sizes.size { return slots }
   slots.with_item_at(last.inputs[0], [Tree.step(slots[last.inputs[0]])])
 }
@@ -42,7 +43,7 @@ spec fn is_slot_after(trees: [Tree], slot: Int, pairs: [Step], sizes: [Int]) -> 
     }
 }
 
-spec fn are_after(slots: [List<Tree>], pairs: [Step], sizes: [Int], width: Int) -> Bool {
+spec fn are_trees_after(slots: [List<Tree>], pairs: [Step], sizes: [Int], width: Int) -> Bool {
   slots.size == sizes.size
     and (every slot, trees in slots { is_slot_after(trees, slot, pairs, sizes) })
     and every trees in slots { all_fit(trees, width) }
@@ -50,7 +51,7 @@ spec fn are_after(slots: [List<Tree>], pairs: [Step], sizes: [Int], width: Int) 
 
 proof fn pair_moves_trees(slots: [List<Tree>], pairs: [Step], sizes: [Int], width: Int) {
   require pairs.size > 0, all_join_full_slots(pairs, sizes.size)
-  require are_after(slots, pairs[..pairs.size - 1], sizes, width)
+  require are_trees_after(slots, pairs[..pairs.size - 1], sizes, width)
 
   spec last = pairs[pairs.size - 1]
   spec after =
@@ -58,10 +59,10 @@ proof fn pair_moves_trees(slots: [List<Tree>], pairs: [Step], sizes: [Int], widt
 
   claim last.left < last.right < slots.size
   claim slots[last.left].size > 0 and slots[last.right].size > 0
-  claim are_after(after, pairs, sizes, width)
+  claim are_trees_after(after, pairs, sizes, width)
 }
 
-proof fn step_gathers_trees(
+proof fn step_moves_trees(
   slots: [List<Tree>],
   earlier: [WideStep],
   inputs: [Size],
@@ -72,12 +73,13 @@ proof fn step_gathers_trees(
   require 1 <= count <= inputs.size
 
   spec pairs = pairs_of(earlier) + pairs_in(inputs[..count])
-  spec after = gathered(slots, inputs, count)
+  spec after = trees_moved(slots, inputs, count)
 
-  require all_join_full_slots(pairs, sizes.size), are_after(slots, pairs_of(earlier), sizes, width)
+  require all_join_full_slots(pairs, sizes.size),
+    are_trees_after(slots, pairs_of(earlier), sizes, width)
   require every trees in slots { trees.size <= 1 }
 
-  claim are_after(after, pairs, sizes, width)
+  claim are_trees_after(after, pairs, sizes, width)
   claim every slot, trees in after {
     trees.size <= if slot == inputs[0] { count } else { 1 }
   }
@@ -85,8 +87,8 @@ proof fn step_gathers_trees(
   claim count == 1 or (inputs[0] < sizes.size and after[inputs[0]].size >= 2)
 
   if count > 1 {
-    step_gathers_trees(slots, earlier, inputs, count - 1, sizes, width)
-    pair_moves_trees(gathered(slots, inputs, count - 1), pairs, sizes, width)
+    step_moves_trees(slots, earlier, inputs, count - 1, sizes, width)
+    pair_moves_trees(trees_moved(slots, inputs, count - 1), pairs, sizes, width)
   }
 }
 
@@ -99,13 +101,13 @@ spec fn totals(slots: [List<Tree>], size: Int) -> (Int, Int, Int) {
   )
 }
 
-proof fn gathering_keeps_totals(slots: [List<Tree>], inputs: [Size], count: Int, size: Int) {
+proof fn moving_keeps_totals(slots: [List<Tree>], inputs: [Size], count: Int, size: Int) {
   require 1 <= count <= inputs.size
-  claim totals(gathered(slots, inputs, count), size) == totals(slots, size)
+  claim totals(trees_moved(slots, inputs, count), size) == totals(slots, size)
 
   if count > 1 {
-    gathering_keeps_totals(slots, inputs, count - 1, size)
-    before = gathered(slots, inputs, count - 1)
+    moving_keeps_totals(slots, inputs, count - 1, size)
+    before = trees_moved(slots, inputs, count - 1)
     if inputs[0] < inputs[count - 1] < slots.size {
       lists_join(before[inputs[0]], before[inputs[count - 1]], 2)
     }
@@ -118,17 +120,18 @@ proof fn slots_hold_trees(steps: [WideStep], sizes: [Int], width: Int, size: Int
 
   spec slots = trees_after(steps, sizes)
 
-  claim are_after(slots, pairs_of(steps), sizes, width), every trees in slots { trees.size <= 1 }
+  claim are_trees_after(slots, pairs_of(steps), sizes, width),
+    every trees in slots { trees.size <= 1 }
   claim totals(slots, size) == (steps.sum(step => step.cost), steps.size, sizes.count_of(size))
 
   if steps.last() is some(last) {
     earlier = steps[..steps.size - 1]
     slots_hold_trees(earlier, sizes, width, size)
     before = trees_after(earlier, sizes)
-    step_gathers_trees(before, earlier, last.inputs, last.inputs.size, sizes, width)
-    gathering_keeps_totals(before, last.inputs, last.inputs.size, size)
+    step_moves_trees(before, earlier, last.inputs, last.inputs.size, sizes, width)
+    moving_keeps_totals(before, last.inputs, last.inputs.size, size)
     step_joins_trees(
-      gathered(before, last.inputs, last.inputs.size),
+      trees_moved(before, last.inputs, last.inputs.size),
       last.inputs[0],
       pairs_of(steps),
       sizes,
@@ -143,7 +146,7 @@ proof fn slots_hold_trees(steps: [WideStep], sizes: [Int], width: Int, size: Int
 proof fn pieces_start_as_trees(sizes: [Int], width: Int, size: Int) {
   spec slots = trees_after([], sizes)
 
-  claim are_after(slots, [], sizes, width), every trees in slots { trees.size <= 1 }
+  claim are_trees_after(slots, [], sizes, width), every trees in slots { trees.size <= 1 }
   claim totals(slots, size) == (0, 0, sizes.count_of(size))
 
   prove every slot in 0..sizes.size {
@@ -161,7 +164,7 @@ proof fn step_joins_trees(
   width: Int,
   size: Int,
 ) {
-  require are_after(slots, pairs, sizes, width),
+  require are_trees_after(slots, pairs, sizes, width),
     0 <= slot < slots.size,
     2 <= slots[slot].size <= width
   require fit_in(pairs, sizes.size)
@@ -169,7 +172,7 @@ proof fn step_joins_trees(
   spec after = slots.with_item_at(slot, [Tree.step(slots[slot])])
   spec before = totals(slots, size)
 
-  claim are_after(after, pairs, sizes, width)
+  claim are_trees_after(after, pairs, sizes, width)
   claim totals(after, size) == (before.0 + size_in(pairs, slot, sizes), before.1 + 1, before.2)
 
   prove all_sizes(after[slot]) == all_sizes(slots[slot])

@@ -20,7 +20,7 @@ spec fn are_left_of<T>(slots: [T?], inputs: [Size], rest: [T?]) -> Bool {
 }
 
 // Whether the slots hold what they would if these steps had been made as pairs.
-spec fn are_after<T>(
+spec fn are_values_after<T>(
   slots: [T?],
   steps: [WideStep],
   pieces: [T],
@@ -56,23 +56,29 @@ proof fn step_folds_inputs<T>(
   }
 }
 
+// `values` is a List since it's given to `combine`, and a proof's slice may be too long for one.
 proof fn step_makes_its_pairs<T>(
   before: [T?],
   rest: [T?],
-  values: [T],
+  values: List<T>,
   steps: [WideStep],
   pieces: [T],
   combine: fn(take List<T>) -> T,
 ) {
-  require steps.size > 0, folds_its_list(combine), values.size <= 1 << 48
+  require steps.size > 0, folds_its_list(combine)
 
   spec earlier = steps[..steps.size - 1]
   spec inputs = steps[steps.size - 1].inputs
 
-  require are_after(before, earlier, pieces, combine)
+  require are_values_after(before, earlier, pieces, combine)
   require are_taken_from(before, inputs, values), are_left_of(before, inputs, rest)
 
-  claim are_after(rest.with_item_at(inputs[0], some(combine(values))), steps, pieces, combine)
+  claim are_values_after(
+    rest.with_item_at(inputs[0], some(combine(values))),
+    steps,
+    pieces,
+    combine,
+  )
 
   step_folds_inputs(earlier, inputs, inputs.size, values, pieces, (a, b) => of_two(a, b, combine))
 }
@@ -83,7 +89,9 @@ proof fn answer_is_fold<T>(
   pieces: [T],
   combine: fn(take List<T>) -> T,
 ) {
-  require pieces.size > 0, is_associative_fold(combine), are_after(slots, steps, pieces, combine)
+  require pieces.size > 0,
+    is_associative_fold(combine),
+    are_values_after(slots, steps, pieces, combine)
   require is_in_order(pairs_of(steps), pieces.size)
     or (is_complete(pairs_of(steps), pieces.size) and commutes(combine))
   claim identical(slots[0], folded_by_twos(pieces, combine))
