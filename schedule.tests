@@ -1,7 +1,7 @@
 import random
 import ./foldplan { Plan, plan, plan_in_any_order }
 import ./steps { grouping_text, keeps_order }
-import ./tests/models { add, erratic, lossy }
+import ./tests/models { add, erratic, fewest_held_by_any_order, lossy, slots_of }
 
 // Each pick joins two of the runs that are left, so any grouping can come up in any order.
 type Picks = List<u8> where it.size <= 11
@@ -16,33 +16,10 @@ fn steps_picked(picks: Picks) -> List<Step> {
   steps
 }
 
-// Tries every order in which the steps that aren't in the bit set `done` could run.
-fn best_peak(steps: [Step], done: Int, edit known: Map<Int, Int>) -> Int {
-  if done == (1 << steps.size) - 1 { return 0 }
-  if known.get(done) is some(peak) { return peak }
-
-  var results = Set<Int>(), awaited = Set<Int>(), ready = List<Int>()
-  for at, step in steps {
-    if (done & (1 << at)) != 0 {
-      results.add(step.left)
-      _ = results.swap_remove(step.right)
-    } else {
-      if not awaited.has(step.left) and not awaited.has(step.right) { ready.push(at) }
-      awaited.add(step.left)
-    }
-  }
-
-  rest = ready.map(at => best_peak(steps, done | (1 << at), edit known)).min() else panic("stuck")
-  peak = max(results.size + 1, rest)
-  known[done] = peak
-  peak
-}
-
 fn expect_fewest(steps: [Step]) {
   count = steps.size + 1
   ordered = fewest_held(steps, count)
-  var known = Map<Int, Int>()
-  expect most_held(ordered, count) == best_peak(steps, 0, edit known)
+  expect most_held(ordered, count) == fewest_held_by_any_order(slots_of(steps))
   expect keeps_order(ordered, count)
   expect grouping_text(ordered, count) == grouping_text(steps, count)
 }
@@ -88,8 +65,7 @@ test "and in one that's too deep to try every order of" {
 }
 
 fn expect_plan_holds_fewest(made: Plan) {
-  var known = Map<Int, Int>()
-  expect made.most_held() == best_peak(made.steps, 0, edit known)
+  expect made.most_held() == fewest_held_by_any_order(slots_of(made.steps))
 }
 
 test "every method's plan comes in the order that holds the fewest results" (seed: u32) {

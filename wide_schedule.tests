@@ -1,7 +1,7 @@
 import random
 import ./wide_costs { priced }
 import ./wide_steps { grouping_text }
-import ./tests/wide_models { fewest_held_by_any_order }
+import ./tests/models { fewest_held_by_any_order }
 
 fn unpriced(take steps: List<Inputs>, piece_count: Size) -> List<WideStep> {
   priced(steps, List.filled(piece_count, 0))
@@ -32,7 +32,7 @@ test "no order of the same steps holds fewer results" (seed: u32) {
   _ = add_grouping(edit steps, edit count, step_count, edit rng)
   given = unpriced(steps, count)
   ordered = unpriced(fewest_held(steps, count), count)
-  expect most_held(ordered, count) == fewest_held_by_any_order(given)
+  expect most_held(ordered, count) == fewest_held_by_any_order(steps)
   expect grouping_text(ordered, count) == grouping_text(given, count)
 }
 

@@ -1,5 +1,5 @@
 import foldplan { default_search_limit, plan, plan_inexact }
-import ./models { FewSizes, add, all_groupings, erratic, expect_honest, lossy }
+import ./models { FewSizes, add, all_groupings, erratic, expect_honest, left_fold, lossy }
 
 fn sets_of(keys: [Int]) -> List<Set<Int>> { keys.map(key => Set.of([key])) }
 
@@ -97,12 +97,5 @@ test "a plan for Sets is a grouping, at its cost, and no dearer than the fold" (
 
   names = List.filled_by(sets.size, piece => "{piece}")
   expect best.run(names, (a, b) => "({a} {b})") == best.grouping()
-
-  var folded = sets[0], spent = 0
-  for set in sets[1..] {
-    spent += erratic_by_order(folded, set)
-    folded = smaller_into_larger(folded, set)
-  }
-
-  expect best.cost <= spent
+  expect best.cost <= left_fold(sets, erratic_by_order, smaller_into_larger).cost
 }

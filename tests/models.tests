@@ -1,6 +1,6 @@
 // Sample predictions, and slow models of the spec that share no code with the package.
 
-import foldplan { Plan }
+import foldplan { Plan, Step }
 
 pub data Shape { rows: Int, columns: Int }
 
@@ -52,11 +52,57 @@ pub fn all_groupings<D: Owned + Copy>(
   all
 }
 
+// Folds the pieces from the left, as a caller would with no plan.
+pub fn left_fold<D: Owned + Copy>(
+  descriptions: [D],
+  cost: fn(D, D) -> Int,
+  describe: fn(D, D) -> D,
+) -> Grouping<D> {
+  var fold = Grouping { text: "0", cost: 0, description: descriptions[0] }
+  for at in 1..descriptions.size {
+    fold.text = "({fold.text} {at})"
+    fold.cost += cost(fold.description, descriptions[at])
+    fold.description = describe(fold.description, descriptions[at])
+  }
+
+  fold
+}
+
 // The plan is one of the groupings and has its cost, and if it's exact then none is cheaper.
 pub fn expect_honest<D: Owned>(best: Plan, groupings: [Grouping<D>]) {
   text = best.grouping()
   expect groupings.any(other => other.text == text and other.cost == best.cost)
   if best.is_exact() { expect groupings.all(other => best.cost <= other.cost) }
+}
+
+pub fn slots_of(steps: [Step]) -> List<List<Size>> { steps.map(step => [step.left, step.right]) }
+
+// Tries every order in which the steps could run. Each is given as its slots, lowest first.
+pub fn fewest_held_by_any_order(steps: [List<Size>]) -> Int {
+  var known = Map<Int, Int>()
+  best_peak(steps, 0, edit known)
+}
+
+// The bit set `done` has the steps that have run already.
+fn best_peak(steps: [List<Size>], done: Int, edit known: Map<Int, Int>) -> Int {
+  if done == (1 << steps.size) - 1 { return 0 }
+  if known.get(done) is some(peak) { return peak }
+
+  var results = Set<Int>(), awaited = Set<Int>(), ready = List<Int>()
+  for at, inputs in steps {
+    if (done & (1 << at)) != 0 {
+      for slot in inputs { _ = results.swap_remove(slot) }
+      results.add(inputs[0])
+    } else {
+      if not inputs.any(slot => awaited.has(slot)) { ready.push(at) }
+      awaited.add(inputs[0])
+    }
+  }
+
+  rest = ready.map(at => best_peak(steps, done | (1 << at), edit known)).min() else panic("stuck")
+  peak = max(results.size + 1, rest)
+  known[done] = peak
+  peak
 }
 
 // Few enough pieces to list every grouping.

@@ -1,8 +1,8 @@
 import foldplan { NegativeSize, WidePlan, WrongPieceCount, plan_wide, plan_wide_in_any_order }
 import random
 import ./wide_models {
-  effort_of, expect_run_follows_steps, expect_sound, least_by_textbook, least_in_any_order,
-  mixed_sizes,
+  effort_of, expect_run_follows_steps, expect_sound, inputs_of, least_by_textbook,
+  least_in_any_order, mixed_sizes,
 }
 
 fn by_either_call(sizes: [Int], width: Int) -> WidePlan {
@@ -155,7 +155,7 @@ test "any plan keeps its steps, and they cost what the new sizes add up to" (see
 
   sizes = mixed_sizes(edit rng, count)
   updated = first.with_sizes(sizes)
-  expect updated.steps.map(step => step.inputs) == first.steps.map(step => step.inputs)
+  expect inputs_of(updated.steps) == inputs_of(first.steps)
   expect updated.grouping() == first.grouping() and updated.most_held() == first.most_held()
   expect updated.method == first.method
   expect_sound(updated, sizes, width)

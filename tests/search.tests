@@ -1,7 +1,7 @@
 import foldplan { plan, plan_inexact }
 import ./models {
-  FewSizes, Shape, add, all_groupings, chain, erratic, expect_honest, lossy, multiplications,
-  product_shape,
+  FewSizes, Shape, add, all_groupings, chain, erratic, expect_honest, left_fold, lossy,
+  multiplications, product_shape,
 }
 
 test "the textbook chain of six matrices" {
@@ -24,15 +24,9 @@ test "a tie keeps the fold from the left" {
 fn coin(a: Int, b: Int) -> Int { erratic(a, b).floor_mod(2) }
 
 test "the fold from the left is kept whenever nothing beats it" (sizes: FewSizes) {
-  var size = Int(sizes[0]), spent = 0, text = "0"
-  for at in 1..sizes.size {
-    spent += coin(size, sizes[at])
-    size += sizes[at]
-    text = "({text} {at})"
-  }
-
+  fold = left_fold(sizes.map(Int), coin, add)
   best = plan(sizes.map(Int), coin, add)
-  expect (best.grouping() == text) == (best.cost == spent)
+  expect (best.grouping() == fold.text) == (best.cost == fold.cost)
 }
 
 fn capped_multiplications(a: Shape, b: Shape) -> Int {

@@ -1,7 +1,7 @@
 import foldplan { default_search_limit, plan }
 import random
 import ./models {
-  FewSizes, add, all_groupings, chain, erratic, expect_honest, lossy, multiplications,
+  FewSizes, add, all_groupings, chain, erratic, expect_honest, left_fold, lossy, multiplications,
   product_shape,
 }
 
@@ -40,13 +40,8 @@ test "a shortcut keeps a list of any length in order" (texts: List<Text>) {
 }
 
 test "no plan costs more than a fold from the left" (sizes: FewSizes) {
-  var folded = Int(sizes[0]), spent = 0
-  for size in sizes[1..] {
-    spent += erratic(folded, size)
-    folded = lossy(folded, size)
-  }
-
-  expect plan(sizes.map(Int), erratic, lossy, search_limit: each(0, 8)).cost <= spent
+  fold = left_fold(sizes.map(Int), erratic, lossy)
+  expect plan(sizes.map(Int), erratic, lossy, search_limit: each(0, 8)).cost <= fold.cost
 }
 
 test "a shortcut for matrices costs at most twice the least" (seed: u32) {

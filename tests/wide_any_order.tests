@@ -1,8 +1,7 @@
 import foldplan { NegativeSize, WidthTooSmall, plan_in_any_order, plan_wide_in_any_order }
 import random
-import ./wide_models {
-  effort_of, expect_sound, fewest_held_by_any_order, least_in_any_order, mixed_sizes,
-}
+import ./models { fewest_held_by_any_order }
+import ./wide_models { effort_of, expect_sound, inputs_of, least_in_any_order, mixed_sizes }
 
 test "only the first step has room to spare" {
   best = plan_wide_in_any_order([5, 1, 9, 2, 7, 3], 3)
@@ -79,5 +78,5 @@ test "no other order of a plan's steps holds fewer results" (seed: u32) {
   width = 2 + rng.below(3)
   count = rng.below(12 * (width - 1))
   best = plan_wide_in_any_order(mixed_sizes(edit rng, count), width)
-  expect best.most_held() == fewest_held_by_any_order(best.steps)
+  expect best.most_held() == fewest_held_by_any_order(inputs_of(best.steps))
 }

@@ -8,6 +8,8 @@ pub type Effort = (i128, Int)
 
 pub fn effort_of(plan: WidePlan) -> Effort { (plan.cost, plan.steps.size) }
 
+pub fn inputs_of(steps: [WideStep]) -> List<List<Size>> { steps.map(step => step.inputs) }
+
 pub fn total_of(sizes: [Int]) -> i128 { sizes.sum(size => i128(size)) }
 
 // Each list has its own scale, from all ties and zeros up to totals that outgrow an Int.
@@ -147,32 +149,4 @@ pub fn effort_after_short_pass(sizes: [Int], width: Int) -> Effort {
   })
 
   efforts.min() else panic("there's a stretch")
-}
-
-// Tries every order in which the steps could run.
-pub fn fewest_held_by_any_order(steps: [WideStep]) -> Int {
-  var known = Map<Int, Int>()
-  best_peak(steps, 0, edit known)
-}
-
-// The bit set `done` has the steps that have run already.
-fn best_peak(steps: [WideStep], done: Int, edit known: Map<Int, Int>) -> Int {
-  if done == (1 << steps.size) - 1 { return 0 }
-  if known.get(done) is some(peak) { return peak }
-
-  var results = Set<Int>(), awaited = Set<Int>(), ready = List<Int>()
-  for at, step in steps {
-    if (done & (1 << at)) != 0 {
-      for slot in step.inputs { _ = results.swap_remove(slot) }
-      results.add(step.inputs[0])
-    } else {
-      if not step.inputs.any(slot => awaited.has(slot)) { ready.push(at) }
-      awaited.add(step.inputs[0])
-    }
-  }
-
-  rest = ready.map(at => best_peak(steps, done | (1 << at), edit known)).min() else panic("stuck")
-  peak = max(results.size + 1, rest)
-  known[done] = peak
-  peak
 }

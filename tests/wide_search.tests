@@ -1,8 +1,8 @@
 import foldplan { NegativeSize, WidthTooSmall, plan, plan_wide }
 import random
-import ./models { add }
+import ./models { add, fewest_held_by_any_order }
 import ./wide_models {
-  effort_of, expect_sound, fewest_held_by_any_order, least_by_textbook, least_in_order, mixed_sizes,
+  effort_of, expect_sound, inputs_of, least_by_textbook, least_in_order, mixed_sizes,
 }
 
 test "a greater width saves steps and cost" {
@@ -94,5 +94,5 @@ test "no other order of a plan's steps holds fewer results" (seed: u32) {
   var rng = random.new(seed)
   count = rng.below(20)
   best = plan_wide(mixed_sizes(edit rng, count), 2 + rng.below(3))
-  expect best.most_held() == fewest_held_by_any_order(best.steps)
+  expect best.most_held() == fewest_held_by_any_order(inputs_of(best.steps))
 }

@@ -1,9 +1,9 @@
 import foldplan { plan, plan_wide }
 import random
-import ./models { add }
+import ./models { add, fewest_held_by_any_order }
 import ./wide_models {
   Effort, cost_in_passes, effort_after_short_pass, effort_of, expect_run_follows_steps,
-  expect_sound, fewest_held_by_any_order, mixed_sizes, total_of,
+  expect_sound, inputs_of, mixed_sizes, total_of,
 }
 
 test "a list gets a shortcut only if it's over both the limit and the width" {
@@ -89,7 +89,7 @@ test "no other order of a shortcut's steps holds fewer results" (seed: u32) {
   var rng = random.new(seed)
   count = rng.below(20)
   quick = plan_wide(mixed_sizes(edit rng, count), 2 + rng.below(3), search_limit: 0)
-  expect quick.most_held() == fewest_held_by_any_order(quick.steps)
+  expect quick.most_held() == fewest_held_by_any_order(inputs_of(quick.steps))
 }
 
 test "a shortcut may combine just the smallest stretch before its full passes" {
