@@ -1,3 +1,4 @@
+import ./tests/models { Sizes }
 import ./steps { grouping_text }
 
 // Both depend on which neighbor is on the left.
@@ -19,9 +20,7 @@ fn greedy_grouping(descriptions: [Int]) -> Text {
   texts[0]
 }
 
-type Sizes = List<u8> where 2 <= it.size <= 40
-
-test "cheapest pairs first joins the cheapest neighbors at every step" (sizes: Sizes) {
+test "cheapest pairs first joins the cheapest neighbors at every step" (sizes: Sizes<2, 40>) {
   descriptions = sizes.map(Int)
   steps = cheapest_pairs_first(descriptions, lopsided_cost, lopsided_description)
   expect grouping_text(steps, sizes.size) == greedy_grouping(descriptions)
@@ -42,7 +41,7 @@ test "each suffix is folded from the right, and few are kept" {
   }
 }
 
-test "the cheapest cut is the first of those that cost the least" (sizes: Sizes) {
+test "the cheapest cut is the first of those that cost the least" (sizes: Sizes<2, 40>) {
   descriptions = sizes.map(Int)
   costs = List.filled_by(sizes.size - 1, last => {
     var prefix = descriptions[0], suffix = descriptions[sizes.size - 1]

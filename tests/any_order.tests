@@ -1,6 +1,6 @@
 import foldplan { NegativeSize, plan, plan_in_any_order }
 import random
-import ./models { add }
+import ./models { Sizes, add }
 
 test "the two smallest are combined first, wherever they are" {
   best = plan_in_any_order([1, 100, 2, 50])
@@ -27,9 +27,7 @@ fn least_cost(sizes: [Int]) -> Int {
   costs.min() else 0
 }
 
-type FewSizes = List<u8> where it.size <= 6
-
-test "no order or grouping beats the plan" (sizes: FewSizes) {
+test "no order or grouping beats the plan" (sizes: Sizes<0, 6>) {
   expect plan_in_any_order(sizes.map(Int)).cost == least_cost(sizes.map(Int))
 }
 
@@ -75,9 +73,7 @@ test "a run uses each piece once, and spends what the plan predicts" (sizes: Lis
   expect (gathered else []).sorted() == positions
 }
 
-type ShortList = List<u8> where it.size <= 40
-
-test "a run makes the grouping that the plan shows" (first: u8, rest: ShortList) {
+test "a run makes the grouping that the plan shows" (first: u8, rest: Sizes<0, 40>) {
   best = plan_in_any_order([Int(first)] + rest.map(Int))
   names = List.filled_by(best.piece_count, piece => "{piece}")
   expect best.run(names, (a, b) => "({a} {b})") == best.grouping()

@@ -1,5 +1,5 @@
 import foldplan { default_search_limit, plan, plan_inexact }
-import ./models { FewSizes, add, all_groupings, erratic, expect_honest, left_fold, lossy }
+import ./models { FewSizes, Sizes, add, all_groupings, erratic, expect_honest, left_fold, lossy }
 
 fn sets_of(keys: [Int]) -> List<Set<Int>> { keys.map(key => Set.of([key])) }
 
@@ -63,9 +63,7 @@ test "no Sets, or one, take no steps, and still aren't exact" {
   expect best.run(List.filled(count, 9), add) == if count == 0 { none } else { 9 }
 }
 
-type Sizes = List<u8> where it.size <= 12
-
-test "where `plan` would do, the steps, the cost and any reason are its own" (sizes: Sizes) {
+test "where `plan` would do, the steps, the cost and any reason are its own" (sizes: Sizes<0, 12>) {
   describe = each(add, lossy)
   limit = each(0, 4, 12)
   usual = plan(sizes.map(Int), erratic, describe, limit)

@@ -1,4 +1,4 @@
-// Sample predictions, and slow models of the spec that share no code with the package.
+// Sample predictions and inputs, and slow models of the spec that share no code with the package.
 
 import foldplan { Plan, Step }
 
@@ -105,5 +105,11 @@ fn best_peak(steps: [List<Size>], done: Int, edit known: Map<Int, Int>) -> Int {
   peak
 }
 
+// Generated sizes for `least` to `most` pieces. Each test takes as many as it has time for.
+pub type Sizes<least, most> = List<u8> where least <= it.size <= most
+
 // Few enough pieces to list every grouping.
-pub type FewSizes = List<u8> where 1 <= it.size <= 8
+pub type FewSizes = Sizes<1, 8>
+
+// The search takes cubic time, so this is kept short.
+pub type Texts = List<Text> where it.size <= 40

@@ -1,4 +1,5 @@
 import foldplan { plan }
+import ./models { Sizes }
 
 // The pieces first..end. `blur` may depend on how they were grouped.
 data Run { first: Int, end: Int, blur: Int }
@@ -19,9 +20,7 @@ fn describe(a: Run, b: Run, divisor: Int) -> Run {
   Run { first: a.first, end: b.end, blur: a.blur / divisor + b.blur }
 }
 
-type Blurs = List<u8> where it.size <= 12
-
-test "the predictions are only asked about neighbors, left one first" (blurs: Blurs) {
+test "the predictions are only asked about neighbors, left one first" (blurs: Sizes<0, 12>) {
   runs = List.filled_by(blurs.size, at => Run { first: at, end: at + 1, blur: blurs[at] })
   divisor = each(1, 2)
   best = plan(runs, cost, (a, b) => describe(a, b, divisor), search_limit: each(0, 12))

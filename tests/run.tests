@@ -1,22 +1,18 @@
 import foldplan { WrongPieceCount, plan }
-import ./models { add, erratic }
-
-// The search takes cubic time, so these lists are kept short.
-type Texts = List<Text> where it.size <= 40
-type Sizes = List<u8> where it.size <= 40
+import ./models { Sizes, Texts, add, erratic }
 
 test "joining texts gives what a fold from the left gives" (texts: Texts) {
   best = plan(texts.map(text => Int(text.size)), add, add)
   expect best.run(texts, (a, b) => a + b) == if texts.is_empty() { none } else { texts.join("") }
 }
 
-test "a run makes the grouping that the plan shows" (first: u8, rest: Sizes) {
+test "a run makes the grouping that the plan shows" (first: u8, rest: Sizes<0, 40>) {
   best = plan([Int(first)] + rest.map(Int), erratic, add)
   names = List.filled_by(best.piece_count, piece => "{piece}")
   expect best.run(names, (a, b) => "({a} {b})") == best.grouping()
 }
 
-test "a run spends what the plan predicts" (sizes: Sizes) {
+test "a run spends what the plan predicts" (sizes: Sizes<0, 40>) {
   best = plan(sizes.map(Int), erratic, add)
   var spent = 0
   _ = best.run(sizes.map(Int), (a, b) => {
@@ -71,7 +67,7 @@ test "a piece or a result may itself be none" {
   expect answer == some(pieces[2])
 }
 
-test "a run holds as many results as the plan says" (sizes: Sizes) {
+test "a run holds as many results as the plan says" (sizes: Sizes<0, 40>) {
   best = plan(sizes.map(Int), erratic, add)
   var held = 0, most = 0
   _ = best.run(sizes.map(_ => "piece"), (a, b) => {

@@ -1,6 +1,6 @@
 import foldplan { NegativeSize, WidthTooSmall, plan_in_any_order, plan_wide_in_any_order }
 import random
-import ./models { fewest_held_by_any_order }
+import ./models { Sizes, fewest_held_by_any_order }
 import ./wide_models { effort_of, expect_sound, inputs_of, least_in_any_order, mixed_sizes }
 
 test "only the first step has room to spare" {
@@ -50,9 +50,7 @@ test "sizes may add up to more than an Int" {
   expect at_once.steps.map(step => step.cost) == [at_once.cost]
 }
 
-type FewSizes = List<u8> where it.size <= 6
-
-test "no plan costs less, or as little in fewer steps" (sizes: FewSizes) {
+test "no plan costs less, or as little in fewer steps" (sizes: Sizes<0, 6>) {
   width = each(2..=5)
   best = plan_wide_in_any_order(sizes.map(Int), width)
   expect effort_of(best) == least_in_any_order(sizes.map(Int), width)

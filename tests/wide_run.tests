@@ -1,5 +1,6 @@
 import foldplan { WrongPieceCount, plan_wide, plan_wide_in_any_order }
 import random
+import ./models { Texts }
 import ./wide_models { expect_run_follows_steps, mixed_sizes }
 
 fn merged(lists: [List<Int>]) -> List<Int> { lists.flat_map(list => list).sorted() }
@@ -46,8 +47,6 @@ test "a run stops at the first failure, and passes it on" {
 
   expect calls == 2
 }
-
-type Texts = List<Text> where it.size <= 40
 
 test "joining texts gives what a fold from the left gives" (texts: Texts) {
   best = plan_wide(texts.map(text => Int(text.size)), each(2, 3, 7))

@@ -1,6 +1,6 @@
 import foldplan { NegativeSize, WidthTooSmall, plan, plan_wide }
 import random
-import ./models { add, fewest_held_by_any_order }
+import ./models { Sizes, add, fewest_held_by_any_order }
 import ./wide_models {
   effort_of, expect_sound, inputs_of, least_by_textbook, least_in_order, mixed_sizes,
 }
@@ -61,9 +61,7 @@ test "sizes may add up to more than an Int" {
   expect at_once.steps.map(step => step.cost) == [at_once.cost]
 }
 
-type FewSizes = List<u8> where it.size <= 7
-
-test "no plan costs less, or as little in fewer steps" (sizes: FewSizes) {
+test "no plan costs less, or as little in fewer steps" (sizes: Sizes<0, 7>) {
   width = each(2..=6)
   expect effort_of(plan_wide(sizes.map(Int), width)) == least_in_order(sizes.map(Int), width)
 }
@@ -84,9 +82,7 @@ test "a longer list, at any width, costs what the textbook search gives" (seed: 
   expect best.is_exact() and effort_of(best) == least_by_textbook(sizes, width)
 }
 
-type Sizes = List<u8> where it.size <= 30
-
-test "at width two it costs what a plan of pairs does" (sizes: Sizes) {
+test "at width two it costs what a plan of pairs does" (sizes: Sizes<0, 30>) {
   expect plan_wide(sizes.map(Int), 2).cost == plan(sizes.map(Int), add, add).cost
 }
 
