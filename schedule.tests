@@ -28,7 +28,7 @@ test "no order of the same steps holds fewer results" (picks: Picks) {
   expect_fewest(steps_picked(picks))
 }
 
-test "nor for any grouping of seven pieces" {
+test "no order holds fewer results for any grouping of seven pieces" {
   picks = [each(0..6), each(0..5), each(0..4), each(0..3), each(0..2), 0]
   expect_fewest(steps_picked(picks.map(pick => u8(pick))))
 }
@@ -55,11 +55,11 @@ fn two_balanced_sides(left: Size, right: Size) -> List<Step> {
 }
 
 // It takes 12 pieces for both sides to be hard and one to be harder, which picks seldom give.
-test "the harder side goes first in deep plans too" {
+test "the harder side goes first in deep plans" {
   expect_fewest(two_balanced_sides(each(2, 4, 8), each(2, 4, 8)))
 }
 
-test "and in one that's too deep to try every order of" {
+test "the harder side goes first in a plan that's too deep to try every order of" {
   // The side with 32 pieces needs 6 by itself, and would need 7 if the other's result were waiting.
   expect most_held(fewest_held(two_balanced_sides(16, 32), 48), 48) == 6
 }

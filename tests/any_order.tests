@@ -8,7 +8,7 @@ test "the two smallest are combined first, wherever they are" {
   expect best.method == :smallest_first
 }
 
-test "without permission, the same pieces keep their order" {
+test "without permission to reorder, the pieces keep their order" {
   expect "{plan([1, 100, 2, 50], add, add)}" == "((0 1) (2 3)) costs 306 (exact)"
 }
 
@@ -31,7 +31,7 @@ test "no order or grouping beats the plan" (sizes: Sizes<0, 6>) {
   expect plan_in_any_order(sizes.map(Int)).cost == least_cost(sizes.map(Int))
 }
 
-test "nor when sizes tie or are zero" {
+test "no order or grouping beats the plan when sizes tie or are zero" {
   sizes = [each(0..4), each(0..4), each(0..4), each(0..4), 2]
   expect plan_in_any_order(sizes).cost == least_cost(sizes)
 }

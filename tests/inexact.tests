@@ -19,7 +19,7 @@ test "a plan isn't called exact when the order of a Set makes another grouping c
   expect best.method == :shortcut_for_unreliable_equality
 }
 
-test "nor when the predictions happen not to read that order" {
+test "a plan for Sets isn't called exact even if the predictions ignore their order" {
   best = plan_inexact(sets_of([0, 3, 1, 2]), total_keys, smaller_into_larger)
   expect "{best}" == "((0 1) (2 3)) costs 8 (shortcut)"
   expect best.method == :shortcut_for_unreliable_equality
@@ -50,7 +50,7 @@ test "a NaN counts as a description that varies" {
   expect best.method == :shortcut_for_varying_descriptions
 }
 
-test "even Ints get a shortcut" {
+test "plan_inexact calls its plan a shortcut even for Ints" {
   expect "{plan([8, 1, 2, 4], add, add)}" == "(0 ((1 2) 3)) costs 25 (exact)"
   expect "{plan_inexact([8, 1, 2, 4], add, add)}" == "(0 ((1 2) 3)) costs 25 (shortcut)"
 }
@@ -80,7 +80,7 @@ test "the fold from the left is used if the order of a Set misleads the search" 
   expect best.method == :shortcut_for_unreliable_equality
 }
 
-test "what the search found is kept if that fold costs the same" {
+test "what the search found is kept if the fold from the left costs the same" {
   best = plan_inexact(sets_of([5, 2, 1, 8]), first_key_distance, smaller_into_larger)
   expect "{best}" == "((0 (1 2)) 3) costs 10 (shortcut)"
 }

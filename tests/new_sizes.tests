@@ -22,7 +22,7 @@ test "new sizes give new costs, and the first plan is left as it was" {
   expect third == first
 }
 
-test "a plan in any order runs as before" {
+test "a plan in any order gives the same answer with new sizes" {
   updated = plan_wide_in_any_order([5, 1, 9, 2, 7, 3], 3).with_sizes([6, 2, 12, 2, 10, 4])
   expect "{updated}" == "((0 (1 3) 5) 2 4) costs 54 (exact)"
   expect step_costs(updated) == [4, 14, 36] and updated.most_held() == 2
@@ -90,7 +90,7 @@ test "a plan isn't called exact while another is cheaper" {
   expect beaten.with_sizes([1, 8, 1, 1]) == beaten and beaten.with_sizes([8, 1, 2, 4]) == first
 }
 
-test "nor while another costs the same in fewer steps" {
+test "a plan isn't called exact while another costs the same in fewer steps" {
   tied = plan_wide([1, 1, 100, 1, 1], 3).with_sizes([0, 0, 0, 0, 0])
   expect effort_of(tied) == (0, 3) and not tied.is_exact()
 }
@@ -132,7 +132,7 @@ test "a plan in order is exact just when no other is better" (seed: u32) {
   expect updated.is_exact() == (effort_of(updated) == least_by_textbook(sizes, width))
 }
 
-test "and so is one in any order" (seed: u32) {
+test "a plan in any order is exact just when no other is better" (seed: u32) {
   var rng = random.new(seed)
   count = rng.below(7)
   width = 2 + rng.below(3)

@@ -4,7 +4,7 @@ import ./models {
   multiplications, product_shape,
 }
 
-test "the textbook chain of six matrices" {
+test "the textbook chain of six matrices gets its known best plan" {
   best = plan(chain([30, 35, 15, 5, 10, 20, 25]), multiplications, product_shape)
   expect "{best}" == "((0 (1 2)) ((3 4) 5)) costs 15125 (exact)"
   expect best.method == :full_search

@@ -61,7 +61,7 @@ test "a shortcut joins equal files in a balanced tree" {
   expect quick.cost == 1024 * 10 and quick.most_held() == 11
 }
 
-test "the shortest side may be at either end" {
+test "a shortcut finds the matrices' shortest side at either end" {
   last = plan(chain([30, 3, 100, 100, 1]), multiplications, product_shape, search_limit: 0)
   expect "{last}" == "(0 (1 (2 3))) costs 10390 (shortcut)"
 

@@ -16,7 +16,7 @@ test "sizes of zero take no extra steps" {
   expect best.is_exact() and best.cost == middle and best.steps.size == 2
 }
 
-test "a thousand equal pieces" {
+test "a thousand equal pieces take three passes, or one step if they fit" {
   sizes = List.filled(1000, 1)
   expect effort_of(plan_wide_in_any_order(sizes, 10)) == (3000, 111)
   expect plan_wide_in_any_order(sizes, 10).is_exact()
@@ -56,7 +56,7 @@ test "no plan costs less, or as little in fewer steps" (sizes: Sizes<0, 6>) {
   expect effort_of(best) == least_in_any_order(sizes.map(Int), width)
 }
 
-test "nor when sizes tie or are zero" {
+test "no wide plan in any order is better when sizes tie or are zero" {
   sizes = [each(0..3), each(0..3), each(0..3), each(0..3), 0, 2]
   width = each(3, 4)
   expect effort_of(plan_wide_in_any_order(sizes, width)) == least_in_any_order(sizes, width)

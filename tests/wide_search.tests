@@ -66,7 +66,7 @@ test "no plan costs less, or as little in fewer steps" (sizes: Sizes<0, 7>) {
   expect effort_of(plan_wide(sizes.map(Int), width)) == least_in_order(sizes.map(Int), width)
 }
 
-test "nor when sizes tie or are zero" {
+test "no wide plan in order is better when sizes tie or are zero" {
   sizes = List.filled_by(6, _ => each(0, 1, 3))
   width = each(3, 4)
   expect effort_of(plan_wide(sizes, width)) == least_in_order(sizes, width)
@@ -82,7 +82,7 @@ test "a longer list, at any width, costs what the textbook search gives" (seed: 
   expect best.is_exact() and effort_of(best) == least_by_textbook(sizes, width)
 }
 
-test "at width two it costs what a plan of pairs does" (sizes: Sizes<0, 30>) {
+test "a plan of width two costs what a plan of pairs does" (sizes: Sizes<0, 30>) {
   expect plan_wide(sizes.map(Int), 2).cost == plan(sizes.map(Int), add, add).cost
 }
 

@@ -59,7 +59,7 @@ test "a shortcut costs no more than either kind of passes, or a plan of pairs" (
   expect_no_dearer(sizes.sorted().reversed(), 2 + rng.below(3))
 }
 
-test "nor when sizes tie or are zero" {
+test "a shortcut costs no more than passes or pairs when sizes tie or are zero" {
   expect_no_dearer(List.filled_by(6, _ => each(0, 2, 3)), each(2, 3))
 }
 
