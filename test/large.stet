@@ -1,6 +1,7 @@
 // Plans and runs the largest lists that the package is meant for, and prints how long each took.
 import foldplan { Plan }
 import random
+import ./large_helpers { check_whole, joined, spans_for, timed }
 
 type Side = Int where 1 <= it <= 1000
 
@@ -41,25 +42,14 @@ fn plan_estimates(count: Size) -> Plan {
   foldplan.plan_inexact(random_sizes(count).map(F64), estimated_bytes, (a, b) => a + b)
 }
 
-// The positions first..end, as a piece that shows whether it's joined to its neighbor.
-data Span { first: Int, end: Int }
-data NotNeighbors {}
 data TooLarge {}
 
 fn check_order(plan: Plan) {
-  spans = List.filled_by(plan.piece_count, at => Span { first: at, end: at + 1 })
-  whole = plan.run(spans, (a, b) => {
-    if a.end != b.first { fail NotNeighbors {} }
-    Span { first: a.first, end: b.end }
-  })
-
-  if whole != (Span { first: 0, end: plan.piece_count }) { panic("a piece was lost") }
+  check_whole(plan.run(spans_for(plan.piece_count), (a, b) => joined([a, b])), plan.piece_count)
 }
 
-fn timed(title: Str, is_exact: Bool, make: fn() -> Plan) -> Plan {
-  start = Clock.monotonic()
-  plan = make()
-  Console.print("{title}: cost {plan.cost}, planned in {Clock.monotonic() - start}")
+fn checked(title: Str, is_exact: Bool, make: fn() -> Plan) -> Plan {
+  plan = timed(title, make)
   if plan.is_exact() != is_exact { panic("the plan has the wrong label") }
   if 1 << plan.most_held() > 2 * plan.piece_count { panic("the plan holds too many results") }
   if plan.grouping().count("(") != plan.piece_count - 1 { panic("the grouping is incomplete") }
@@ -69,30 +59,30 @@ fn timed(title: Str, is_exact: Bool, make: fn() -> Plan) -> Plan {
 fn main() {
   short_chain = random_chain(foldplan.default_search_limit)
   check_order(
-    timed("500 matrices", true, () => foldplan.plan(short_chain, multiplications, product_shape))
+    checked("500 matrices", true, () => foldplan.plan(short_chain, multiplications, product_shape))
   )
 
   long_chain = random_chain(1_000_000)
   check_order(
-    timed(
+    checked(
       "a million matrices",
       false,
       () => foldplan.plan(long_chain, multiplications, product_shape),
     )
   )
 
-  check_order(timed("500 estimates", false, () => plan_estimates(foldplan.default_search_limit)))
-  check_order(timed("a million estimates", false, () => plan_estimates(1_000_000)))
+  check_order(checked("500 estimates", false, () => plan_estimates(foldplan.default_search_limit)))
+  check_order(checked("a million estimates", false, () => plan_estimates(1_000_000)))
 
   sizes = random_sizes(1_000_000)
-  in_order = timed(
+  in_order = checked(
     "a million files in order",
     false,
     () => foldplan.plan(extents_of(sizes), bytes_copied, joined_extent),
   )
   check_order(in_order)
 
-  any_order = timed("a million files in any order", true, () => {
+  any_order = checked("a million files in any order", true, () => {
     foldplan.plan_in_any_order(sizes) catch _ { panic("no size is negative") }
   })
 

@@ -2,43 +2,36 @@
 // prints how long each took.
 import foldplan { WidePlan }
 import random
+import ./large_helpers { check_whole, joined, spans_for, timed }
 
 fn random_sizes(count: Size) -> List<Int> {
   var rng = random.new(1)
   List.filled_by(count, _ => 1 + rng.below(1 << rng.below(20)))
 }
 
-fn timed(title: Str, is_exact: Bool, make: fn() -> WidePlan) -> WidePlan {
-  start = Clock.monotonic()
-  plan = make()
-  elapsed = Clock.monotonic() - start
-  Console.print("{title}, width {plan.width}: cost {plan.cost}, planned in {elapsed}")
+fn checked(title: Str, is_exact: Bool, make: fn() -> WidePlan) -> WidePlan {
+  plan = timed(title, make)
   if plan.is_exact() != is_exact { panic("the plan has the wrong label") }
   if plan.grouping().count("(") != plan.steps.size { panic("the grouping is incomplete") }
   plan
 }
 
-// The positions first..end, as a piece that shows whether it's joined to its neighbor.
-data Span { first: Int, end: Int }
-data NotNeighbors {}
-
 fn in_order(title: Str, is_exact: Bool, sizes: [Int], width: Int) -> WidePlan {
-  plan = timed("{title} in order", is_exact, () => {
+  plan = checked("{title} in order, width {width}", is_exact, () => {
     foldplan.plan_wide(sizes, width) catch _ { panic("the input is valid") }
   })
 
-  whole = plan.run(List.filled_by(sizes.size, at => Span { first: at, end: at + 1 }), spans => {
+  whole = plan.run(spans_for(sizes.size), spans => {
     if not 2 <= spans.size <= width { panic("a step has the wrong number of inputs") }
-    if any at in 1..spans.size { spans[at - 1].end != spans[at].first } { fail NotNeighbors {} }
-    Span { first: spans[0].first, end: spans[spans.size - 1].end }
+    joined(spans)
   })
 
-  if whole != (Span { first: 0, end: sizes.size }) { panic("a piece was lost") }
+  check_whole(whole, sizes.size)
   plan
 }
 
 fn in_any_order(title: Str, sizes: [Int], width: Int) -> WidePlan {
-  plan = timed("{title} in any order", true, () => {
+  plan = checked("{title} in any order, width {width}", true, () => {
     foldplan.plan_wide_in_any_order(sizes, width) catch _ { panic("the input is valid") }
   })
 
@@ -55,9 +48,7 @@ fn in_any_order(title: Str, sizes: [Int], width: Int) -> WidePlan {
 
 // Gives a plan new sizes, and expects a run to spend what each of its steps then costs.
 fn updated(plan: WidePlan, sizes: [Int]) -> WidePlan {
-  start = Clock.monotonic()
-  fresh = plan.with_sizes(sizes)
-  Console.print("  with new sizes: cost {fresh.cost}, in {Clock.monotonic() - start}")
+  fresh = timed("  with new sizes", () => plan.with_sizes(sizes))
 
   var done = 0
   _ = fresh.run(sizes.map(size => i128(size)), inputs => {
