@@ -18,11 +18,11 @@
    of its inputs, even if that's too large for an Int. `with_sizes` gives those costs at the new
    sizes, for the same steps in the same order, so a run makes the same calls.
 6. No other order of a plan's steps holds fewer intermediate results at once.
-7. A shortcut's cost has limits. No plan from `plan` or `plan_inexact` is predicted to cost more than
-   folding from the left. At the sizes that it was planned for, a shortcut from `plan_wide` never
-   costs more than working in passes, or than what `plan` gives for the same sizes and limit with
-   the sum as both predictions. Nor does it cost more than the plan with a short first pass that
-   README.md describes, or the same in more steps.
+7. A shortcut's cost has limits. No plan from `plan` or `plan_inexact` is predicted to cost more
+   than folding from the left. At the sizes that it was planned for, a shortcut from `plan_wide`
+   never costs more than working in passes, or than what `plan` gives for the same sizes and limit
+   with the sum as both predictions. Nor does it cost more than the plan with a short first pass
+   that README.md describes, or the same in more steps.
 8. When a description is no larger than its parts together, the memory for a shortcut for many
    pieces doesn't grow with the square of their number. A list within the limit gets the full
    search, whose memory does, even if its plan is then called a shortcut.
@@ -43,4 +43,3 @@
 - `plan_inexact` compares descriptions with `==`, so one that holds a NaN counts as varying.
 - A run with the wrong number of pieces fails before it combines any. A run that fails drops its
   pieces and the results so far.
-- If README.md's merge fails, it tries to remove the files that it has made.

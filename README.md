@@ -1,8 +1,11 @@
 # foldplan
 Joining files or multiplying a chain of matrices gives the same answer in any grouping, at very
-different costs. This Stet package finds the cheapest grouping, and runs it with your own
-combining function. Add it to a program with `stet add PATH/TO/THIS/FOLDER me/foldplan`. If one of
-your steps can take more than two pieces, see Many pieces in one step, below.
+different costs. This Stet package finds the cheapest grouping, and then runs it with your own
+combining function, in an order that holds few intermediate results at once.
+
+## A first example
+You give each piece a small *description*, such as its size or its shape. You also give two
+*predictions*, which say what combining two neighbors costs, and what describes the result.
 
 ```stet
 import me/foldplan
@@ -21,57 +24,97 @@ fn main() {
 }
 ```
 
-demo/main.stet multiplies matrices and merges sorted lists. Build it with `stet build demo/main.stet`.
+To run it, make a program and add this package to it:
 
-| Call | What it does |
+```sh
+stet new example tool empty
+cd example
+stet add PATH/TO/THIS/FOLDER me/foldplan
+```
+
+Then put the example in src/main.stet, and run `stet run src/main.stet`.
+
+The plan shows each piece by its position, with a pair of parentheses for each step. It's *exact*
+if it's known to be the cheapest, and otherwise it's a *shortcut*. For a larger example, which
+multiplies matrices and merges sorted lists, run `stet run demo/main.stet` in this folder.
+
+## Choosing a call
+Start with `plan`. If a step simply costs the total size of its inputs, one of the last three may
+do better, since they can reorder the pieces or combine more than two at once.
+
+| Call | Use it when | Its plan is exact |
+|-|-|-|
+| `plan(descriptions, cost, describe, search_limit = 500)` | The pieces must stay in order, and you combine two at a time, at any cost that you can predict. | Unless it takes a shortcut |
+| `plan_inexact(descriptions, cost, describe, search_limit = 500)` | You'd call `plan`, but a description holds a Set, a Map or a float. | Never |
+| `plan_in_any_order(sizes)` | The order doesn't matter, and you combine two at a time, as in merging sorted lists. | Always |
+| `plan_wide(sizes, width, search_limit = 500)` | The pieces must stay in order, and you combine up to `width` at a time, as in joining files. | Unless it takes a shortcut |
+| `plan_wide_in_any_order(sizes, width)` | The order doesn't matter, and you combine up to `width` at a time, as in merging sorted files. | Always |
+
+Your function has to be associative. Choosing a call for any order is your permission to reorder the
+pieces, so your function then has to be commutative too.
+
+The wide calls fail with `WidthTooSmall` for a width below two. Otherwise, a call that takes sizes
+fails with `NegativeSize` for the first negative one.
+
+## Using a plan
+The first three calls return a `Plan`, and the wide ones return a `WidePlan`. Both have these:
+
+| Name | What it gives |
 |-|-|
-| `plan(descriptions, cost, describe, search_limit = 500)` | Finds the cheapest grouping of neighbors, and keeps the pieces in order. A description owns its data, can be copied, and could be a Map's key (see Descriptions, below). |
-| `plan_inexact(descriptions, cost, describe, search_limit = 500)` | Plans in the same way, for any description that owns its data, and can be copied and compared. Its plans never say that they're exact. |
-| `plan_in_any_order(sizes)` | Finds the cheapest plan much more quickly, when a step costs the sum of two sizes. Calling it is your permission to reorder, so your function has to be commutative too. A negative size fails. |
-| `plan.run(pieces, combine)` | Returns the answer, or none if there are no pieces. It fails if `combine` does, or if the plan was made for another number of pieces. |
-| `plan.cost`, `plan.grouping()` | The predicted total, as an i128, and the grouping as text. |
-| `plan.is_exact()`, `plan.method` | Whether the plan is known to be the cheapest, and how it was made. |
-| `plan.steps` | The execution order, if you'd rather run it yourself. With piece i in slot i, each step is `slots[left] = combine(slots[left], slots[right])`, and the answer ends up in slot 0. |
-| `plan.most_held()` | The most results that exist at once, counting the one being made. It's at most 1 + log2 of the number of pieces. |
+| `plan.run(pieces, combine)` | It calls `combine` once for each step, and returns the answer, or none if there are no pieces. It fails if `combine` does, or with `WrongPieceCount` if the plan was made for another number of pieces. |
+| `plan.cost`, `plan.grouping()` | These are the predicted total, as an i128, and the grouping as text. |
+| `plan.is_exact()`, `plan.method` | These say whether the plan is known to be the cheapest, and how its steps were chosen. |
+| `plan.steps` | These are the steps in the order to run them, if you'd rather do that yourself. Piece i starts in slot i, each result goes in its step's lowest slot, and the answer ends up in slot 0. A step of a `Plan` is `slots[left] = combine(slots[left], slots[right])`. |
+| `plan.most_held()` | This is the most results that exist at once, counting the one being made. For a `Plan`, it's at most 1 + log2 of the number of pieces. For a `WidePlan` it can be far more, since all of a step's inputs are held at once. |
 
-## Descriptions
-The search takes equal descriptions to be the same, so `plan` refuses any in which `==` can miss a
-difference, such as the order of a Set or the sign of a float's zero. Your program doesn't build
-("`foldplan.plan` needs a key") if a description is or holds, at any depth:
+## Descriptions and predictions
+A description has to own its data, and be a value that can be copied and compared. The search takes
+equal descriptions to be the same, so `plan` refuses any in which `==` can miss a difference, such
+as the order of a Set or the sign of a float's zero. Your program doesn't build ("`foldplan.plan`
+needs a key") if a description is or holds, at any depth:
 - a Set, a Map or a float
 - a type with its own test of equality, as a Deque and a Url have
 - a stored function, since its arguments can be any of those.
 
-There are two ways on:
-- **Call `plan_inexact`.** It makes the same search, just as quickly, and marks the plan as a
-  shortcut.
-- **Use another description,** such as a sorted List for a Set or an Int for an estimate. That can
-  get an exact plan.
+You can then call `plan_inexact`, which makes the same search but marks the plan as a shortcut. Or
+you can use another description, such as a sorted List for a Set or an Int for an estimate, which
+can get an exact plan.
 
-## Writing the predictions
-They're also asked about groupings that aren't chosen, whose costs can be far larger. If one
-overflows there, planning panics, as the usual cost for matrices can once their sides reach about
-two million. So cap such a cost, as in `x.checked_mul(y) else Int.max_value()`.
+The predictions have to be pure. They may be asked about any two neighboring runs of pieces, and
+never about any other pair. That includes groupings that aren't chosen, whose costs can be far
+larger. If one overflows there, planning panics, as the usual cost for matrices can once their sides
+reach about two million. So cap such a cost, as in `x.checked_mul(y) else Int.max_value()`.
 
 ## Shortcuts
-`plan` takes a shortcut in two cases, and `is_exact()` is then false. A shortcut never costs more
-than folding from the left, and for a chain of matrices it costs at most twice the least.
-- **There are more than `search_limit` pieces.** The full search takes cubic time and quadratic
-  memory: 0.1 to 0.3 s for 500 matrices. The shortcut takes about 2 s for a million pieces, and
-  `plan_in_any_order` about 0.1 s. Descriptions that grow, such as Lists of keys, take longer. If
-  none is larger than its parts together, the shortcut's memory grows at most as n log n: 40,000
-  Lists of one key take about 4 s and under 50 MB.
-- **A run of pieces gets different descriptions in different groupings,** as can happen with
-  estimates that are rounded.
+A shortcut is quick to make, but it may not be the cheapest, so its `is_exact()` is false. Its
+`method` gives one of three reasons:
+- **`:shortcut_for_many_pieces`** means that there are more pieces than `search_limit` and, for
+  `plan_wide`, than `width`. The limit is a `Size`, and `Size.largest()` means no limit.
+- **`:shortcut_for_varying_descriptions`** means that a run of pieces gets different descriptions in
+  different groupings, as can happen with estimates that are rounded. The plan is the cheaper of
+  what the search and the shortcut found.
+- **`:shortcut_for_unreliable_equality`** is what `plan_inexact` says when neither of those applies.
+  The plan is what the search found, or the fold from the left if that costs less.
 
-Every plan from `plan_inexact` is a shortcut. Where neither case applies, its `method` is
-`:shortcut_for_unreliable_equality`: the full search was made, but `==` can't be relied on. If
-what the search found costs more than folding from the left, the plan is that fold.
+A shortcut from `plan` or `plan_inexact` never costs more than folding from the left, and for a
+chain of matrices it costs at most twice the least.
+
+A shortcut from `plan_wide` can hold more results than an exact plan, as well as cost more. But it
+never costs more than any of these:
+- What `plan` gives for the same sizes and limit, with the sum as both predictions.
+- Working in passes, each of which combines batches of `width` from the left.
+- Making a short pass first. Take the largest power of the width that's below the number of pieces.
+  The first pass leaves exactly that many pieces and results, in as few steps as it can. It combines
+  one unbroken stretch of pieces, in batches of at most the width, and of the stretches of that
+  length it takes one with the smallest total size. Full passes then finish the job. A shortcut that
+  costs the same as this plan has no more steps.
 
 ## Many pieces in one step
-A real merge reads many files at once, up to a limit such as the number that may be open. A *wide*
-plan takes the pieces' sizes and a width, and each of its steps combines from two to that many
-pieces or earlier results. A step costs their total size, and its result has that size.
+A real merge reads many files at once, up to a limit such as the number that may be open. Each step
+of a *wide* plan combines from two to `width` pieces or earlier results, which `run` gives to your
+function as a List. A step costs their total size, and its result has that size. Of the plans that
+cost the least, an exact one has the fewest steps. Each of `plan.steps` has `inputs`, which are its
+slots with the lowest first, and its own `cost`, as an i128.
 
 ```stet
 import io
@@ -133,40 +176,14 @@ fn main() {
 }
 ```
 
-It writes to a temporary folder, which `stet needs src/main.stet --fix` allows in a new program.
-
-| Call | What it does |
-|-|-|
-| `plan_wide(sizes, width, search_limit = 500)` | Finds the cheapest grouping of neighbors, and keeps the pieces in order. It takes a shortcut if there are more pieces than both `search_limit` and `width`. |
-| `plan_wide_in_any_order(sizes, width)` | Always finds the cheapest plan. Calling it is your permission to reorder, so your operation has to be commutative too. |
-| `plan.run(pieces, combine)` | Calls `combine` once for each step, with a List of that step's inputs. Otherwise it's as above. |
-| `plan.steps` | The execution order. Each step has `inputs`, its slots with the lowest first, and its own `cost`, as an i128. Its result goes in the lowest slot, so the answer ends up in slot 0. |
-| `plan.cost`, `plan.grouping()`, `plan.is_exact()`, `plan.method` | As above. The grouping has one pair of parentheses for each step. |
-| `plan.most_held()` | Counted as above, but it can be far more than log2 of the number of pieces, since all of a step's inputs are held at once. |
-| `plan.with_sizes(sizes)` | Returns a plan with the same steps, and their costs at these sizes (see Bringing the costs up to date, below). |
-
-Both calls return a `WidePlan`. They fail with `WidthTooSmall` for a width below two, and otherwise
-with `NegativeSize` for the first negative size. Of the plans that cost the least, an exact one has
-the fewest steps.
-
-A shortcut from `plan_wide` can cost more, and hold more results, than an exact plan. But it never
-costs more than any of these:
-- What `plan` gives for the same sizes and limit, with the sum as both predictions.
-- Working in passes, each of which combines batches of `width` from the left.
-- Making a short pass first. Take the largest power of the width that's below the number of pieces.
-  The first pass leaves exactly that many pieces and results, in as few steps as it can. It combines
-  one unbroken stretch of pieces, in batches of at most the width, and of the stretches of that
-  length it takes one with the smallest total size. Full passes then finish the job. A shortcut that
-  costs the same as this plan has no more steps.
-
-The shortcut takes about 2 s for a million pieces, and a plan in any order 0.2 s at most. The full
-search takes under a second for 500 pieces at any width. Its time is cubic and its memory quadratic,
-and both grow with the logarithm of the width.
+This example removes each intermediate file once the step that reads it has written its own, and
+tries to remove the rest if it fails. It writes to a temporary folder, so allow that with
+`stet needs src/main.stet --fix` before you run it.
 
 ### Bringing the costs up to date
-If you planned from estimates, `with_sizes` gives the costs of the same steps at the real sizes. The
-steps, their order, the grouping, the width, `method` and `most_held()` stay as they were, and so
-does the plan that you called it on.
+If you made a wide plan from estimates, `with_sizes` gives the costs of the same steps at the real
+sizes. The steps, their order, the grouping, the width, `method` and `most_held()` stay as they
+were, and so does the plan that you called it on.
 
 ```stet
 import me/foldplan
@@ -191,54 +208,66 @@ the first negative one.
   Its `method` only says how the steps were first chosen.
 - **A shortcut stays a shortcut.** The limits above on its cost are for the sizes that it was
   planned for, and needn't hold at the new ones.
-- **A million pieces take under a second.** But an exact plan is compared with a new one, which
-  takes about as long as planning did. So a raised `search_limit` can slow this call too.
+
+## How long it takes
+These are rough figures for a program made by `stet build`. A busy machine can take twice as long,
+and no test enforces them.
+
+| Job | Pieces | Time |
+|-|-|-|
+| The full search of `plan` or `plan_inexact` | 500 sizes or matrices | 0.2 s |
+| The same, with Lists that grow | 500 sorted Lists | 9 s |
+| The same, with Sets that grow | 500 Sets | 54 s |
+| The shortcut of `plan` or `plan_inexact` | A million sizes or matrices | 2 s |
+| The same, with Lists that grow | 40,000 sorted Lists | 4 s |
+| The full search of `plan_wide`, at any width | 500 sizes | Under 1 s |
+| The shortcut of `plan_wide` | A million sizes | 1 to 4 s |
+| Either call for any order | A million sizes | 0.1 to 0.3 s |
+| `with_sizes` | A million sizes | Under 1 s |
+
+**The full search is slow when descriptions grow as they're combined, so lower `search_limit` for
+those.** Each List and Set above starts with one key, and 100 of either take under a second. If no
+description is larger than its parts together, the shortcut's memory grows at most as n log n, and
+the 40,000 Lists take under 50 MB.
+
+Even for small descriptions, a full search takes cubic time and quadratic memory, and for
+`plan_wide` both also grow with the logarithm of the width. `with_sizes` compares a plan that was
+made exactly with a new one, which takes about as long as planning did. So a raised limit slows that
+call too.
 
 ## What's proved
-"Exact" here means that the plan's `is_exact()` is true. Some of these rules rest on a check that's
-made on every call. The two sections after the rules list those checks, and the proofs' limits.
+A plan is exact here if its `is_exact()` is true. Some of these rules rest on the checks that are
+listed after them, which are made on every call.
 
-Of every plan from `plan` or `plan_inexact`:
-- It keeps your pieces in order. With an associative function, running it gives the same result as
-  folding from the left.
-- Its cost is what your predictions add up to over its steps, and is the cost of a real grouping.
-- Shortcut or not, it's never predicted to cost more than folding from the left.
+These hold for every plan, including one from `with_sizes`:
+- With an associative function, running it gives the same result as folding from the left. In any
+  order, the function has to be commutative too. For a wide plan, that's said of the operation that
+  your function folds its list with.
+- It keeps your pieces in order, unless it came from a call for any order.
+- It costs what its steps add up to, and that's the cost of a real grouping. A step from `plan` or
+  `plan_inexact` costs what you predict, and any other costs the total size of its inputs.
+- If it's exact, no other plan that its call allows costs less. If it's also wide, none costs the
+  same in fewer steps. A call allows every grouping that keeps to its width, and that keeps the
+  pieces in order unless the call is for any order.
 
-Of every plan from `plan`:
-- If it's exact, no grouping of neighbors is predicted to cost less.
-- It's exact just when the list is within `search_limit`, and each run of neighbors gets the same
-  description however it's grouped. The description of the whole list doesn't count.
+These say which plans are exact:
+- One from `plan` is exact just when the list is within `search_limit`, and each run of neighbors
+  gets the same description however it's grouped. The description of the whole list doesn't count.
+- One from `plan_wide` is exact just when the list is within `search_limit` or the width.
+- One from a call for any order is always exact, and one from `plan_inexact` never is.
+- One from `with_sizes` is exact just when it was exact as first planned, and no other plan beats it
+  at the new sizes.
 
-A plan from `plan_inexact` is never exact. For both calls, `method` gives many pieces as the reason
-for a shortcut just when the list is over `search_limit`. Its other reasons are only tested.
-
-Of every plan from `plan_in_any_order`, which fails just when a size is negative:
-- With an associative and commutative function, running it gives the same result as folding from
-  the left.
-- Its cost is the sum of the sizes that its steps combine, and no order or grouping costs less.
-
-Of every plan from `plan_wide` or `plan_wide_in_any_order`, which fail just when the width is below
-two or a size is negative:
-- Your function never gets more inputs than the width, or fewer than two. Each step lists its inputs
-  lowest first.
-- If your function folds its list with an associative operation, running the plan gives the same
-  result as folding from the left. In any order, the operation has to be commutative too.
-- Each step costs the total size of its inputs, and the plan costs what its steps add up to.
-- If it's exact, no other plan costs less, or the same in fewer steps. That's among plans that keep
-  to the width and, for `plan_wide`, keep the pieces in order.
-- A plan from `plan_wide_in_any_order` is always exact.
-- A plan from `plan_wide` keeps your pieces in order. It's exact unless there are more of them than
-  both `search_limit` and the width, and then `method` gives many pieces as the reason.
-
-Of every plan from `with_sizes`, which fails just when the number of sizes is wrong or a size is
-negative:
-- It has the same steps in the same order, and the same width and `method`. What's said above of
-  your function's inputs, and of folding from the left, holds for it too.
-- Each step costs the total new size of its inputs, and the plan costs what its steps add up to.
-- It's exact just when it was exact as first planned and, at the new sizes, no other plan costs less
-  or the same in fewer steps. The other plans are those that the first call could have chosen.
-
-A run or `with_sizes` that's given the wrong number of pieces fails with `WrongPieceCount`.
+These hold for particular calls:
+- No plan from `plan` or `plan_inexact` is predicted to cost more than folding from the left.
+- `method` gives many pieces as the reason for a shortcut just when the list is over `search_limit`
+  and, for `plan_wide`, the width.
+- A wide plan never gives your function more inputs than the width, or fewer than two. Each of its
+  steps lists its inputs lowest first, and gives their total size as its `cost`.
+- `with_sizes` keeps the steps, their order, the width and `method`.
+- A call that takes sizes fails just when one is negative, the width is below two, or `with_sizes`
+  has the wrong number of them. A run or `with_sizes` that's given the wrong number fails with
+  `WrongPieceCount`.
 
 ### What's checked on every call
 The code that lists a plan's steps and orders them isn't proved. So before a plan is returned, its
@@ -264,33 +293,28 @@ To see if a plan is still exact, `with_sizes` makes a fresh one, which gets the 
   that holds a Set, a Map, a float and a type with its own test of equality.
 
 ## What's only tested
-- Which descriptions each call accepts, by building a caller for each of about 80 types.
-- That `plan_inexact` gives the steps and cost that `plan` does where both apply.
-- Whether `method` blames varying descriptions or unreliable equality for a shortcut.
-- That no other order of a plan's steps holds fewer results, against trying every order on plans of
-  up to 16 pieces, and the limit on `most_held()`.
-- That a run makes exactly the plan's steps, so that it spends the plan's cost, holds what
-  `most_held()` says and stops at the first failure.
-- That a shortcut for matrices costs at most twice the least, and that when descriptions vary, the
-  plan is the cheaper of what the search and the shortcut found.
-- That the full search keeps the fold from the left if nothing beats it.
-- That the predictions are only asked about neighbors, with the left one first.
-- The text of `grouping()` and of a printed plan, including its "(exact)" or "(shortcut)".
-- That no other field or function of a wide plan, or of its method, calls it exact when
-  `is_exact()` doesn't.
-- The numbers in a failure, apart from those in a `WrongPieceCount` from `with_sizes`, which are
-  proved.
-- The three limits on what a shortcut from `plan_wide` costs, and the one on its steps.
-- That no other order of a wide plan's steps holds fewer results, against trying every order on
-  plans of up to about 20 steps, and that `most_held()` counts them.
-- That a wide run calls your function once for each step, in the plan's order and with the inputs as
-  listed, and stops at the first failure.
-- That `with_sizes` leaves `grouping()` and `most_held()` as they were, and that a run then makes
-  the same calls. Its steps are proved to be the same, but what's done with them is only tested.
-- That the example of merging files keeps every line, removes no file that it didn't make, and has
-  no more of its own on the disk than `most_held()`. The compiler checks that it only writes by
+- No other order of a plan's steps holds fewer results. That's tested against every order, on plans
+  of up to 15 steps, or about 20 if they're wide. `most_held()` counts them rightly, and keeps to
+  its limit for a `Plan`.
+- A run makes exactly the plan's steps, in order and with the inputs as listed, so it spends the
+  plan's cost. It stops at the first failure. After `with_sizes`, it makes the same calls, and
+  `grouping()` and `most_held()` are as they were.
+- A shortcut for matrices costs at most twice the least, and one from `plan_wide` keeps to the three
+  limits on its cost and the one on its steps.
+- When descriptions vary, the plan is the cheaper of what the search and the shortcut found.
+  `method` rightly blames varying descriptions or unreliable equality.
+- Ties are broken as NOTES.md says, so the full search keeps the fold from the left if nothing beats
+  it. `plan_inexact` gives the steps and cost that `plan` does where both apply.
+- Each call accepts the descriptions that it should. That's tested on about 80 types.
+- The predictions are only asked about neighbors, with the left one first.
+- The text of `grouping()` and of a printed plan is right. No field or function of a wide plan, or
+  of its method, calls it exact when `is_exact()` doesn't.
+- The numbers in a failure are right. Those in a `WrongPieceCount` from `with_sizes` are proved.
+- The example of merging files keeps every line, removes no file that it didn't make, and has no
+  more of its own on the disk than `most_held()`. The compiler checks that it only writes by
   `io.save_new`, which replaces nothing.
-- That planning, `with_sizes` and running finish without a panic, on up to a million pieces with
-  small descriptions, such as sizes. No test enforces the times above.
-- The memory that a shortcut for many pieces takes when descriptions grow, on up to 40,000 pieces.
-  The full search can take far more time and memory with those.
+- Planning, `with_sizes` and running finish without a panic, on up to a million pieces with small
+  descriptions. When descriptions grow, a shortcut for many pieces takes little memory, on up to
+  40,000 of them.
+
+To change the package, start with the map in AGENTS.md.

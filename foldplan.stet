@@ -23,7 +23,8 @@ import ./wide_steps
 
 part failures, plan, planning, wide_plan
 
-// A full search of 500 pieces calls each prediction about 21 million times.
+// A full search of 500 pieces calls each prediction about 21 million times, so lower the limit if
+// descriptions grow. `Size.largest()` means no limit.
 pub const default_search_limit = 500
 
 // How a plan's steps were chosen. Only :smallest_first, from the calls for any order, may reorder
