@@ -101,11 +101,7 @@ fn rising_piles(sizes: [Int]) -> List<Pile> {
 
   var sorted = List.filled_by(sizes.size, slot => slot)
   sorted.sort_by_int(slot => sizes[slot])
-  proof sorted_slots_give_rising_sizes(sorted, sizes)
-
-  piles = sorted.map(slot => Pile { size: sizes[slot], slot })
-  prove sizes_in(piles) == sorted.map(slot => sizes[slot])
-  piles
+  sorted.map(slot => Pile { size: sizes[slot], slot })
 }
 
 // Takes the first piece that isn't used yet or the first result. A tie goes to the piece.

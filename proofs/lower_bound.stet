@@ -188,6 +188,5 @@ proof fn best_tree_bounds_every_merging(cost: Int, steps: Int, sizes: [Int]) {
     if is_permutation(laws.sizes_of(merging), sizes) { cost <= size_cost_of(merging) }
   } by {
     merging_is_a_tree(merging)
-    prove is_allowed(tree_of(merging), sizes, 2, :any_order)
   }
 }

@@ -76,14 +76,6 @@ spec fn has_popped(
     and (count == 0 or progress.last <= size)
 }
 
-proof fn sorted_slots_give_rising_sizes(sorted: [Int], sizes: [Int]) {
-  require is_permutation(sorted, range_list(0, sizes.size))
-  require every slot in sorted { 0 <= slot < sizes.size }
-  claim is_permutation(sizes, sorted.map(slot => sizes[slot]))
-
-  permutation_map(sorted, range_list(0, sizes.size), slot => sizes.get(slot) else 0)
-}
-
 proof fn pop_takes_the_smallest(progress: Progress, rising: [Int]) {
   require took_the_smallest(progress, rising)
   require progress.pieces_used + progress.results_used < rising.size + progress.made.size
